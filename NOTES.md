@@ -1,0 +1,17 @@
+# Notes
+
+## Open questions about the spec
+- **What is a label pinned to?** Here a pin names a label and the position of one new group. It could also have meant "follows this member" or "never retires".
+- **Should a label that can keep none of its members go to a group of strangers?** That suits owners, and misleads for the names of clusters. So it retires, unless the caller asks for it to be reassigned.
+- **Where do new labels come from?** The caller supplies them, since the package can't invent an owner.
+- **How much has to move to count as a split or a merge?** Here one member is enough. Each part comes with its size and weight, so that a caller can ignore small ones.
+- **What if the groups are unchanged, but a pin moves a label?** The pin wins.
+
+## Rules that must always hold
+1. Every new group gets one label, and no label goes to two groups.
+2. A retired label never comes back, however many regroupings later.
+3. A pinned label goes to the group that I pinned it to.
+4. No other labeling that honors my pins keeps more weight in place.
+5. If my groups are unchanged apart from their order, every label stays and nobody moves.
+6. I'm told that a member moves exactly when its label changes.
+7. The history lists every split, merge and retirement, and none that didn't happen.

@@ -1,0 +1,4 @@
+// Hands existing owners or labels to freshly computed groups, so that the most members keep the one
+// they had.
+
+pub module
