@@ -2,3 +2,5 @@
 // they had.
 
 pub module
+
+part labeling, problem

@@ -1,0 +1,17 @@
+part of regroup
+
+// Why a call was refused. Groups are numbered from 0, in the order that they were given.
+pub type Problem<Label: Owned, Member: Owned> =
+  | duplicate_member(Member)  // It's in two groups, or twice in one.
+  | duplicate_label(Label)    // Two groups have it.
+  | retired_label(Label)      // A group has it, though it's retired.
+
+Problem<Label: Owned + Shown, Member: Owned + Shown> is Shown {
+  fn text(self) -> Text {
+    match self {
+      :duplicate_member(member) => "member {member} is listed twice"
+      :duplicate_label(label) => "label {label} is given to two groups"
+      :retired_label(label) => "label {label} is retired"
+    }
+  }
+}

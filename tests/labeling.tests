@@ -1,0 +1,27 @@
+import regroup { Group, Labeling }
+
+fn team(label: Str, take members: List<Int>) -> Group<Text, Int> { Group { label, members } }
+
+test "a labeling finds each member's label" {
+  teams = Labeling<Text, Int>.new([team("red", [1, 2]), team("blue", [3]), team("green", [])])
+  expect teams.labels == ["red", "blue", "green"]
+  expect teams.label_of(2) == "red" and teams.label_of(3) == "blue" and teams.label_of(4) is none
+}
+
+test "a labeling gives back what it was made from" {
+  groups = [team("red", [2, 1]), team("blue", [3])]
+  teams = Labeling<Text, Int>.new(groups, ["gray", "pink"])
+  expect teams.groups() == groups and teams.retired.keys() == ["gray", "pink"]
+}
+
+test "a member can only be listed once" {
+  expect Labeling<Text, Int>.new([team("red", [1]), team("blue", [2, 1])]) fails :duplicate_member(
+    1
+  )
+  expect Labeling<Text, Int>.new([team("red", [1, 1])]) fails :duplicate_member(1)
+}
+
+test "a label can't be shared or retired" {
+  expect Labeling<Text, Int>.new([team("red", [1]), team("red", [2])]) fails :duplicate_label("red")
+  expect Labeling<Text, Int>.new([team("red", [1])], ["red"]) fails :retired_label("red")
+}
