@@ -1,0 +1,56 @@
+import random
+
+// Makes an edge of each cell that isn't 0.
+fn edges_of(grid: [List<Int>]) -> List<Edge> {
+  var edges = List<Edge>()
+  for row, gains in grid {
+    for column, gain in gains {
+      if gain > 0 { edges.push(Edge { row, column, gain }) }
+    }
+  }
+
+  edges
+}
+
+fn solved(grid: [List<Int>]) -> List<Size?> {
+  best_matching(grid.size, grid.first()?.size else 0, edges_of(grid))
+}
+
+test solved {
+  []                                => []
+  [[0, 0]]                          => [none]
+  [[3, 4]]                          => [1]
+  [[3], [4]]                        => [none, 0]
+  [[5, 4], [4, 0]]                  => [1, 0]     // Taking the largest gain first would be wrong.
+  [[9, 4], [4, 0]]                  => [0, none]  // So would matching as many rows as possible.
+  [[3, 2, 0], [0, 3, 2], [3, 0, 0]] => [1, 2, 0]
+}
+
+// Tries every way to give out the columns that aren't taken.
+fn most_gain(grid: [List<Int>], taken: [Int]) -> Int {
+  gains = grid.first() else return 0
+  var most = most_gain(grid[1..], taken)
+  for column, gain in gains {
+    if gain > 0 and not taken.has(column) {
+      most = max(most, gain + most_gain(grid[1..], taken + [column]))
+    }
+  }
+
+  most
+}
+
+test "no matching gains more" (seed: u64) {
+  var rng = random.new(seed)
+  for limit in [2, 4, 1000] {
+    column_count = rng.below(6)
+    grid = List.filled_by(rng.below(6), _ => List.filled_by(column_count, _ => rng.below(limit)))
+    var taken = Set<Int>(), total = 0
+    for row, found in solved(grid) {
+      column = found else continue
+      expect taken.add(column) and grid[row][column] > 0
+      total += grid[row][column]
+    }
+
+    expect total == most_gain(grid, [])
+  }
+}
