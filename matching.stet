@@ -5,6 +5,8 @@
 // join one at a time, each by the chain of swaps with the least slack, which Dijkstra's algorithm
 // finds. A search only looks at the rows that compete with the one that's joining.
 
+import random
+
 pub type Gain = i128 where 0 < it <= 1 << 120
 
 pub data Edge { row: Size, column: Size, gain: Gain }
@@ -13,7 +15,13 @@ pub data Edge { row: Size, column: Size, gain: Gain }
 // order of their rows. Ties depend on that order, and never on how the columns are numbered.
 pub fn best_matching(row_count: Size, column_count: Size, edges: [Edge]) -> List<Size?> {
   var solver = Solver.new(row_count, column_count, edges)
-  for row in 0..row_count { solver.join(row) }
+
+  // If rows join in order, each may search back over all the others, as when ranges of keys have
+  // shifted. A shuffle makes such a chain take n log n steps. Its seed is fixed, so answers repeat.
+  var order = List.filled_by(row_count, row => row), rng = random.new(0)
+  rng.shuffle(edit order)
+  for row in order { solver.join(row) }
+
   solver.rows.map(row => row.column)
 }
 

@@ -54,3 +54,15 @@ test "no matching gains more" (seed: u64) {
     expect total == most_gain(grid, [])
   }
 }
+
+// With the rows joining in order, this would take 200 million visits.
+test "a long chain of rows that each prefer their neighbor's column is quick" {
+  count = 20_000
+  var edges: List<Edge> = [Edge { row: 0, column: 0, gain: 2_000_000 }]
+  for row in 1..count {
+    edges.push(Edge { row, column: row - 1, gain: 1_000_000 })
+    edges.push(Edge { row, column: row, gain: 999_999 })
+  }
+
+  for row, column in best_matching(count, count, edges) { expect column == row }
+}
