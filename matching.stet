@@ -4,8 +4,12 @@
 // of an edge's two ends always add up to at least its gain. The excess is the edge's slack. Rows
 // join one at a time, each by the chain of swaps with the least slack, which Dijkstra's algorithm
 // finds. A search only looks at the rows that compete with the one that's joining.
+//
+// The search isn't proved. Its final prices go to a check that is, in certificate.stet.
 
 import random
+
+part certificate
 
 pub type Gain = i128 where 0 < it <= 1 << 120
 
@@ -14,6 +18,45 @@ pub data Edge { row: Size, column: Size, gain: Gain }
 // Returns the column of each row, or none for a row that's best left out. The edges have to be in
 // order of their rows. Ties depend on that order, and never on how the columns are numbered.
 pub fn best_matching(row_count: Size, column_count: Size, edges: [Edge]) -> List<Size?> {
+  proved require are_distinct_pairs(edges)
+  claim result.size == row_count and is_best(edges, result)
+
+  found = solve(row_count, column_count, edges)
+  if not found.is_valid(edges) {
+    panic("the search ends with prices that show its matching is best")
+  }
+
+  found.columns
+}
+
+pub spec fn is_best(edges: [Edge], columns: [Size?]) -> Bool {
+  is_matching(columns) and every other: List<Size?> {
+    if is_matching(other) { total_gain(edges, other) <= total_gain(edges, columns) }
+  }
+}
+
+// No two rows have the same column.
+pub spec fn is_matching(columns: [Size?]) -> Bool {
+  every i in 0..columns.size {
+    every j in 0..i { columns[i] is none or columns[i] != columns[j] }
+  }
+}
+
+pub spec fn total_gain(edges: [Edge], columns: [Size?]) -> Int {
+  edges.sum(edge => if is_used(edge, columns) { edge.gain } else { 0 })
+}
+
+pub spec fn is_used(edge: Edge, columns: [Size?]) -> Bool {
+  edge.row < columns.size and columns[edge.row] == edge.column
+}
+
+pub spec fn are_distinct_pairs(edges: [Edge]) -> Bool {
+  edges.all_distinct(edge => (edge.row, edge.column))
+}
+
+fn solve(row_count: Size, column_count: Size, edges: [Edge]) -> Certificate {
+  claim result.columns.size == row_count
+
   var solver = Solver.new(row_count, column_count, edges)
 
   // If rows join in order, each may search back over all the others, as when ranges of keys have
@@ -22,7 +65,11 @@ pub fn best_matching(row_count: Size, column_count: Size, edges: [Edge]) -> List
   rng.shuffle(edit order)
   for row in order { solver.join(row) }
 
-  solver.rows.map(row => row.column)
+  Certificate {
+    columns: solver.rows.map(row => row.column),
+    row_prices: solver.rows.map(row => row.price),
+    column_prices: solver.columns.map(column => column.price),
+  }
 }
 
 type Row { edges: [Edge], price: i128 = 0, column: Size? = none }

@@ -66,3 +66,19 @@ test "a long chain of rows that each prefer their neighbor's column is quick" {
 
   for row, column in best_matching(count, count, edges) { expect column == row }
 }
+
+fn accepts(
+  take columns: List<Size?>,
+  take row_prices: List<i128>,
+  take column_prices: List<i128>,
+) -> Bool {
+  Certificate { columns, row_prices, column_prices }.is_valid(edges_of([[5, 4], [4, 0]]))
+}
+
+test accepts {
+  [1, 0], [4, 3], [1, 0]    => true
+  [0, none], [4, 3], [1, 0] => false  // It gains less than the prices add up to.
+  [0, none], [5, 0], [0, 0] => false  // An edge isn't covered.
+  [0, 0], [5, 4], [0, 0]    => false  // Two rows share a column.
+  [1, 0], [5, 4], [0, -1]   => false  // A price is negative.
+}

@@ -1,0 +1,87 @@
+part of matching
+
+// A matching, and prices that are meant to show that no other gains more.
+type Certificate { columns: List<Size?>, row_prices: List<i128>, column_prices: List<i128> }
+
+// If the prices cover every edge, no matching can gain more than their total, since it uses each
+// row and column at most once. So one that gains that much is the best.
+fn Certificate.is_valid(self, edges: [Edge]) -> Bool {
+  proved require are_distinct_pairs(edges)
+  claim if result { is_best(edges, @columns) }
+
+  if @columns.size != @row_prices.size or has_repeats(@columns, @column_prices.size) {
+    return false
+  }
+
+  if @row_prices.any(price => price < 0) or @column_prices.any(price => price < 0) { return false }
+  if not edges.all(edge => is_covered(edge, @row_prices, @column_prices)) { return false }
+
+  prove every other: List<Size?> {
+    if is_matching(other) {
+      total_gain(edges, other) <= @row_prices.sum() + @column_prices.sum()
+    }
+  } by {
+    prices_bound_gain(edges, other, @row_prices, @column_prices)
+  }
+
+  gain = edges.sum(edge => if @columns[edge.row] == edge.column { i128(edge.gain) } else { 0 })
+  gain == @row_prices.sum() + @column_prices.sum()
+}
+
+fn has_repeats(columns: [Size?], column_count: Size) -> Bool {
+  claim result == not is_matching(columns)
+
+  var is_taken = List.filled(column_count, false)
+  for row, found in columns {
+    invariant is_taken.size == column_count
+    invariant is_matching(columns[..row])
+    invariant every column in 0..column_count { is_taken[column] == columns[..row].has(column) }
+
+    column = found else continue
+    if is_taken[column] { return true }
+    is_taken[column] = true
+  }
+
+  false
+}
+
+fn is_covered(edge: Edge, row_prices: [i128], column_prices: [i128]) -> Bool {
+  edge.gain <= row_prices[edge.row] + column_prices[edge.column]
+}
+
+spec fn covers(row_prices: [Int], column_prices: [Int], edge: Edge) -> Bool {
+  edge.row < row_prices.size
+    and edge.column < column_prices.size
+    and edge.gain <= row_prices[edge.row] + column_prices[edge.column]
+}
+
+// Each edge that's used spends the prices of its ends, which no other edge that's used needs.
+proof fn prices_bound_gain(
+  edges: [Edge],
+  columns: [Size?],
+  row_prices: [Int],
+  column_prices: [Int],
+) {
+  require are_distinct_pairs(edges), is_matching(columns)
+  require every price in row_prices { price >= 0 }
+  require every price in column_prices { price >= 0 }
+  require every edge in edges {
+    if is_used(edge, columns) { covers(row_prices, column_prices, edge) }
+  }
+
+  claim total_gain(edges, columns) <= row_prices.sum() + column_prices.sum()
+  decreases edges.size
+
+  last = edges.last() else return
+  rest = edges[..edges.size - 1]
+  if is_used(last, columns) {
+    prices_bound_gain(
+      rest,
+      columns,
+      row_prices.with_item_at(last.row, 0),
+      column_prices.with_item_at(last.column, 0),
+    )
+  } else {
+    prices_bound_gain(rest, columns, row_prices, column_prices)
+  }
+}
