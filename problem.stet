@@ -5,6 +5,8 @@ pub type Problem<Label: Owned, Member: Owned> =
   | duplicate_member(Member)  // It's in two groups, or twice in one.
   | duplicate_label(Label)    // Two groups have it.
   | retired_label(Label)      // A group has it, though it's retired.
+  | negative_weight(Member)
+  | too_heavy  // The weights add up to more than an Int can hold.
 
 Problem<Label: Owned + Shown, Member: Owned + Shown> is Shown {
   fn text(self) -> Text {
@@ -12,6 +14,8 @@ Problem<Label: Owned + Shown, Member: Owned + Shown> is Shown {
       :duplicate_member(member) => "member {member} is listed twice"
       :duplicate_label(label) => "label {label} is given to two groups"
       :retired_label(label) => "label {label} is retired"
+      :negative_weight(member) => "member {member} has a negative weight"
+      :too_heavy => "the weights add up to more than {Int.max_value()}"
     }
   }
 }

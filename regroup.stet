@@ -3,4 +3,4 @@
 
 pub module
 
-part labeling, problem
+part labeling, overlaps, problem

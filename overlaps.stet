@@ -1,0 +1,40 @@
+part of regroup
+
+// A member that's in both an old group and a new one. `from` and `to` are their positions.
+type Survivor<Member> { member: read Member, from: Size, to: Size, weight: Weight }
+
+type Weight = Int where it >= 0
+
+// How many members an old group shares with a new one, and what they weigh together.
+type Overlap { from: Size, to: Size, count: Size, weight: Weight }
+
+// Lists the survivors in the order of the old groups. No sum of their weights can overflow.
+fn survivors_of<Label: Owned, Member: Key + Copy + Owned>(
+  before: Partition<Member>,
+  after: Partition<Member>,
+  weight_of: pure fn(Member) -> Int,
+) -> List<Survivor<Member>> fails Problem<Label, Member> {
+  var survivors = List<Survivor<Member>>(), total = 0
+  for member, from in before.group_of {
+    to = after.group_of.get(member) else continue
+    weight = weight_of(member)
+    if weight < 0 { fail :negative_weight(member) }
+    total = total.checked_add(weight) else fail :too_heavy
+    survivors.push(Survivor { member, from, to, weight })
+  }
+
+  survivors
+}
+
+// Returns an overlap for each pair of groups that share a member, in order of their first
+// survivors.
+fn overlaps_of<Member>(survivors: [Survivor<Member>]) -> List<Overlap> {
+  var by_pair = Map<(Size, Size), Overlap>()
+  for Survivor { from, to, weight, .. } in survivors {
+    edit overlap = by_pair.get_or_insert((from, to), Overlap { from, to, count: 0, weight: 0 })
+    overlap.count += 1
+    overlap.weight += weight
+  }
+
+  by_pair.values()
+}
