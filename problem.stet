@@ -6,7 +6,9 @@ pub type Problem<Label: Owned, Member: Owned> =
   | duplicate_label(Label)    // Two groups have it.
   | retired_label(Label)      // A group has it, though it's retired.
   | negative_weight(Member)
-  | too_heavy  // The weights add up to more than an Int can hold.
+  | too_heavy      // The weights add up to more than an Int can hold.
+  | out_of_labels  // A group needs a fresh label, and there are no more.
+  | repeated_fresh_label(Label)
 
 Problem<Label: Owned + Shown, Member: Owned + Shown> is Shown {
   fn text(self) -> Text {
@@ -16,6 +18,8 @@ Problem<Label: Owned + Shown, Member: Owned + Shown> is Shown {
       :retired_label(label) => "label {label} is retired"
       :negative_weight(member) => "member {member} has a negative weight"
       :too_heavy => "the weights add up to more than {Int.max_value()}"
+      :out_of_labels => "a group needs a fresh label, and there are no more"
+      :repeated_fresh_label(label) => "fresh label {label} was offered twice"
     }
   }
 }

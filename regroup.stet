@@ -3,4 +3,47 @@
 
 pub module
 
-part labeling, overlaps, problem
+import ./draft { Draft }
+import ./matching { Edge }
+
+part handout, labeling, overlaps, problem
+
+pub data Regrouping<Label: Key + Copy + Owned, Member: Key + Copy + Owned> {
+  // The new groups with their labels. Start the next regrouping from this.
+  labeling: Labeling<Label, Member>,
+  // The total weight of the members that keep their label.
+  kept_weight: Int,
+}
+
+// Labels new groups so as to keep the most weight in place, and among the ways to do that, the most
+// members. Old labels that are left over retire.
+//
+// `weight_of` is only asked about members that are in both an old group and a new one.
+//
+// `fresh_label` names the groups that get no old label. It's called with 0, 1, 2 and so on, and
+// returns a different label each time, or none if it has no more. Those that are in use or retired
+// are skipped, so the same function serves for every regrouping.
+pub fn Labeling.regroup(
+  self,
+  take groups: List<List<Member>>,
+  weight_of: pure fn(Member) -> Int,
+  fresh_label: fn(Int) -> Label?,
+) -> Regrouping<Label, Member> fails Problem<Label, Member> {
+  partition = partition_of<Label, Member>(groups)
+  survivors = survivors_of<Label, Member>(@partition, partition, weight_of)
+  overlaps = overlaps_of(survivors)
+
+  var draft = Draft<Label>.new(partition.groups.size)
+  give_best_matches(edit draft, @labels, overlaps, survivors.size)
+  var retired = copy @retired
+  retired.extend(@labels.filter(label => not draft.has(label)))
+  give_fresh_labels<Label, Member>(edit draft, retired, fresh_label)
+  labels = draft.finish()
+
+  Regrouping {
+    kept_weight: overlaps.sum(overlap => {
+      if labels[overlap.to] == @labels[overlap.from] { overlap.weight } else { 0 }
+    }),
+    labeling: Labeling { labels, retired, partition },
+  }
+}

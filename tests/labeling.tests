@@ -1,6 +1,5 @@
-import regroup { Group, Labeling }
-
-fn team(label: Str, take members: List<Int>) -> Group<Text, Int> { Group { label, members } }
+import regroup { Labeling }
+import ./helpers { team }
 
 test "a labeling finds each member's label" {
   teams = Labeling<Text, Int>.new([team("red", [1, 2]), team("blue", [3]), team("green", [])])

@@ -1,0 +1,40 @@
+// The rounds in which labels are handed out. None takes back what an earlier one gave.
+part of regroup
+
+fn give_best_matches<Label: Key + Copy + Owned>(
+  edit draft: Draft<Label>,
+  old_labels: [Label],
+  overlaps: [Overlap],
+  survivor_count: Size,
+) {
+  edges = overlaps.map(overlap => {
+    Edge { row: overlap.from, column: overlap.to, gain: gain_of(overlap, survivor_count) }
+  })
+
+  for from, found in matching.best_matching(old_labels.size, draft.labels.size, edges) {
+    if found is some(to) { draft.give(to, old_labels[from]) }
+  }
+}
+
+// One unit of weight is worth more than all the members together, so their number only breaks ties.
+// Without it, members that weigh nothing could move for no reason.
+fn gain_of(overlap: Overlap, survivor_count: Size) -> i128 {
+  i128(overlap.weight) * (survivor_count + 1) + overlap.count
+}
+
+fn give_fresh_labels<Label: Key + Copy + Owned, Member: Owned>(
+  edit draft: Draft<Label>,
+  retired: Set<Label>,
+  fresh_label: fn(Int) -> Label?,
+) fails Problem<Label, Member> {
+  var offered = Set<Label>()
+  for group in draft.open_groups() {
+    while draft.is_open(group) {
+      label = fresh_label(offered.size) else fail :out_of_labels
+
+      // A function that repeats itself could keep this loop going forever.
+      if not offered.add(label) { fail :repeated_fresh_label(label) }
+      if not draft.has(label) and not retired.has(label) { draft.give(group, label) }
+    }
+  }
+}

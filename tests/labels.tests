@@ -1,0 +1,67 @@
+import ./helpers { numbered, one_each, team, teams }
+
+test "labels follow their members" {
+  before = teams([team("red", [1, 2, 3]), team("blue", [4, 5, 6])])
+  after = before.regroup([[4, 5, 3], [1, 2, 6]], one_each, numbered)
+  expect after.labeling.groups() == [team("blue", [4, 5, 3]), team("red", [1, 2, 6])]
+  expect after.kept_weight == 4
+}
+
+test "a label gives up its largest overlap if that keeps more in place overall" {
+  before = teams([team("red", [1, 2, 3, 4, 5]), team("blue", [6, 7])])
+  after = before.regroup([[1, 2, 3, 6, 7], [4, 5]], one_each, numbered)
+  expect after.labeling.labels == ["blue", "red"] and after.kept_weight == 4
+}
+
+test "one heavy member outweighs many light ones" {
+  before = teams([team("red", [1, 2, 3, 7])])
+  after = before.regroup([[1, 2, 3], [7]], member => member, numbered)
+  expect after.labeling.labels == ["new0", "red"] and after.kept_weight == 7
+}
+
+test "when weights tie, the most members stay" {
+  before = teams([team("red", [6, 1, 2, 3])])
+  expect before.regroup([[6], [1, 2, 3]], member => member, numbered).labeling.labels[1] == "red"
+  expect before.regroup([[6], [1, 2, 3]], _ => 0, numbered).labeling.labels[1] == "red"
+}
+
+test "the largest weights are compared exactly" {
+  half = Int.max_value() / 2
+  before = teams([team("red", [half, 0, half + 1])])
+  after = before.regroup([[half, 0], [half + 1]], member => member, numbered)
+  expect after.labeling.labels == ["new0", "red"] and after.kept_weight == half + 1
+}
+
+test "a retired label never comes back, even for its old members" {
+  first = teams([]).regroup([[1, 2], [3]], one_each, numbered).labeling
+  expect first.labels == ["new0", "new1"]
+  merged = first.regroup([[1, 2, 3]], one_each, numbered).labeling
+  expect merged.labels == ["new0"] and merged.retired.keys() == ["new1"]
+  split = merged.regroup([[1, 2], [3]], one_each, numbered).labeling
+  expect split.labels == ["new0", "new2"] and split.retired.keys() == ["new1"]
+}
+
+test "a label that retires isn't offered as fresh in the same regrouping" {
+  after = teams([team("new0", [1])]).regroup([[2]], one_each, numbered).labeling
+  expect after.labels == ["new1"] and after.retired.keys() == ["new0"]
+}
+
+test "with no new groups, every label retires" {
+  after = teams([team("red", [1])]).regroup([], one_each, numbered).labeling
+  expect after.labels.is_empty() and after.retired.keys() == ["red"]
+}
+
+test "fresh labels can come from a list, and run out" {
+  spare: List<Text> = ["red", "blue"]
+  before = teams([team("red", [1])])
+  expect before.regroup([[2], [1]], one_each, n => spare.get(n)).labeling.labels == ["blue", "red"]
+  expect before.regroup([[2], [1], [3]], one_each, n => spare.get(n)) fails :out_of_labels
+}
+
+test "a source of labels that repeats itself is refused" {
+  expect teams([]).regroup([[1], [2]], one_each, _ => "red") fails :repeated_fresh_label("red")
+}
+
+test "new groups can't share a member" {
+  expect teams([]).regroup([[1], [1]], one_each, numbered) fails :duplicate_member(1)
+}
