@@ -1,13 +1,32 @@
 // The rounds in which labels are handed out. None takes back what an earlier one gave.
 part of regroup
 
+fn give_pinned_labels<Label: Key + Copy + Owned, Member: Owned>(
+  edit draft: Draft<Label>,
+  pins: [Pin<Label>],
+  retired: Set<Label>,
+) fails Problem<Label, Member> {
+  for pin in pins {
+    if not 0 <= pin.group < draft.labels.size { fail :no_such_group(pin.group) }
+    if retired.has(pin.label) { fail :retired_label(pin.label) }
+    if draft.labels[pin.group] == pin.label { continue }  // The same pin was listed before.
+    if draft.has(pin.label) { fail :duplicate_label(pin.label) }
+    if not draft.is_open(pin.group) { fail :group_pinned_twice(pin.group) }
+    draft.give(pin.group, pin.label)
+  }
+}
+
+// Matches the old labels and the new groups that the pins left free.
 fn give_best_matches<Label: Key + Copy + Owned>(
   edit draft: Draft<Label>,
   old_labels: [Label],
   overlaps: [Overlap],
   survivor_count: Size,
 ) {
-  edges = overlaps.map(overlap => {
+  free = overlaps.filter(
+    overlap => draft.is_open(overlap.to) and not draft.has(old_labels[overlap.from])
+  )
+  edges = free.map(overlap => {
     Edge { row: overlap.from, column: overlap.to, gain: gain_of(overlap, survivor_count) }
   })
 

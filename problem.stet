@@ -3,8 +3,10 @@ part of regroup
 // Why a call was refused. Groups are numbered from 0, in the order that they were given.
 pub type Problem<Label: Owned, Member: Owned> =
   | duplicate_member(Member)  // It's in two groups, or twice in one.
-  | duplicate_label(Label)    // Two groups have it.
-  | retired_label(Label)      // A group has it, though it's retired.
+  | duplicate_label(Label)    // Two groups have it, or it's pinned to two.
+  | retired_label(Label)      // A group has it or is pinned to it, though it's retired.
+  | no_such_group(Int)        // A pin names a position that no new group has.
+  | group_pinned_twice(Int)   // Two different labels are pinned to it.
   | negative_weight(Member)
   | too_heavy      // The weights add up to more than an Int can hold.
   | out_of_labels  // A group needs a fresh label, and there are no more.
@@ -16,6 +18,8 @@ Problem<Label: Owned + Shown, Member: Owned + Shown> is Shown {
       :duplicate_member(member) => "member {member} is listed twice"
       :duplicate_label(label) => "label {label} is given to two groups"
       :retired_label(label) => "label {label} is retired"
+      :no_such_group(group) => "a label is pinned to group {group}, which doesn't exist"
+      :group_pinned_twice(group) => "two labels are pinned to group {group}"
       :negative_weight(member) => "member {member} has a negative weight"
       :too_heavy => "the weights add up to more than {Int.max_value()}"
       :out_of_labels => "a group needs a fresh label, and there are no more"

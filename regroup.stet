@@ -8,6 +8,9 @@ import ./matching { Edge }
 
 part handout, labeling, overlaps, problem
 
+// Says that the new group at this position must get this label, which can be an old or a new one.
+pub data Pin<Label: Owned> { label: Label, group: Int }
+
 pub data Regrouping<Label: Key + Copy + Owned, Member: Key + Copy + Owned> {
   // The new groups with their labels. Start the next regrouping from this.
   labeling: Labeling<Label, Member>,
@@ -15,8 +18,8 @@ pub data Regrouping<Label: Key + Copy + Owned, Member: Key + Copy + Owned> {
   kept_weight: Int,
 }
 
-// Labels new groups so as to keep the most weight in place, and among the ways to do that, the most
-// members. Old labels that are left over retire.
+// Labels new groups so as to keep the most weight in place that the pins allow, and among the ways
+// to do that, the most members. Old labels that are left over retire.
 //
 // `weight_of` is only asked about members that are in both an old group and a new one.
 //
@@ -28,12 +31,14 @@ pub fn Labeling.regroup(
   take groups: List<List<Member>>,
   weight_of: pure fn(Member) -> Int,
   fresh_label: fn(Int) -> Label?,
+  pins: [Pin<Label>] = [],
 ) -> Regrouping<Label, Member> fails Problem<Label, Member> {
   partition = partition_of<Label, Member>(groups)
   survivors = survivors_of<Label, Member>(@partition, partition, weight_of)
   overlaps = overlaps_of(survivors)
 
   var draft = Draft<Label>.new(partition.groups.size)
+  give_pinned_labels<Label, Member>(edit draft, pins, @retired)
   give_best_matches(edit draft, @labels, overlaps, survivors.size)
   var retired = copy @retired
   retired.extend(@labels.filter(label => not draft.has(label)))
