@@ -15,3 +15,8 @@
 5. If my groups are unchanged apart from their order, every label stays and nobody moves.
 6. I'm told that a member moves exactly when its label changes.
 7. The history lists every split, merge and retirement, and none that didn't happen.
+
+## Other rules
+- Empty groups are allowed. The labels of old empty groups go to new empty groups, both in the order given.
+- Reassigned labels go to the groups that have none in the order given, and then so do fresh labels.
+- Listing the same pin twice is the same as listing it once.

@@ -41,6 +41,43 @@ fn gain_of(overlap: Overlap, survivor_count: Size) -> i128 {
   i128(overlap.weight) * (survivor_count + 1) + overlap.count
 }
 
+fn give_leftovers<Label: Key + Copy + Owned, Member: Key + Copy + Owned>(
+  edit draft: Draft<Label>,
+  before: Labeling<Label, Member>,
+  after: Partition<Member>,
+  leftovers: Leftovers,
+) {
+  // An empty group overlaps nothing, but one that's still there has to keep its label.
+  var labels_of_empty = List<Label>()
+  for from, label in before.labels {
+    if before.partition.groups[from].is_empty() { labels_of_empty.push(label) }
+  }
+
+  give_in_order(
+    edit draft,
+    labels_of_empty,
+    draft.open_groups().filter(to => after.groups[to].is_empty()),
+  )
+  if leftovers is :reassign {
+    give_in_order(edit draft, before.labels, draft.open_groups())
+  }
+}
+
+// Gives each label that's still free to the next of the groups, until either runs out.
+fn give_in_order<Label: Key + Copy + Owned>(
+  edit draft: Draft<Label>,
+  labels: [Label],
+  open_groups: [Size],
+) {
+  var next = 0
+  for label in labels {
+    if next < open_groups.size and not draft.has(label) {
+      draft.give(open_groups[next], label)
+      next += 1
+    }
+  }
+}
+
 fn give_fresh_labels<Label: Key + Copy + Owned, Member: Owned>(
   edit draft: Draft<Label>,
   retired: Set<Label>,

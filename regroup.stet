@@ -11,6 +11,11 @@ part handout, labeling, overlaps, problem
 // Says that the new group at this position must get this label, which can be an old or a new one.
 pub data Pin<Label: Owned> { label: Label, group: Int }
 
+// What becomes of an old label that can't keep any of its members.
+pub type Leftovers =
+  | retire    // This suits names, which would mislead on a group of strangers.
+  | reassign  // It goes to a group that has no label, if there is one. This suits owners.
+
 pub data Regrouping<Label: Key + Copy + Owned, Member: Key + Copy + Owned> {
   // The new groups with their labels. Start the next regrouping from this.
   labeling: Labeling<Label, Member>,
@@ -19,7 +24,7 @@ pub data Regrouping<Label: Key + Copy + Owned, Member: Key + Copy + Owned> {
 }
 
 // Labels new groups so as to keep the most weight in place that the pins allow, and among the ways
-// to do that, the most members. Old labels that are left over retire.
+// to do that, the most members.
 //
 // `weight_of` is only asked about members that are in both an old group and a new one.
 //
@@ -32,6 +37,7 @@ pub fn Labeling.regroup(
   weight_of: pure fn(Member) -> Int,
   fresh_label: fn(Int) -> Label?,
   pins: [Pin<Label>] = [],
+  leftovers: Leftovers = :retire,
 ) -> Regrouping<Label, Member> fails Problem<Label, Member> {
   partition = partition_of<Label, Member>(groups)
   survivors = survivors_of<Label, Member>(@partition, partition, weight_of)
@@ -40,6 +46,7 @@ pub fn Labeling.regroup(
   var draft = Draft<Label>.new(partition.groups.size)
   give_pinned_labels<Label, Member>(edit draft, pins, @retired)
   give_best_matches(edit draft, @labels, overlaps, survivors.size)
+  give_leftovers(edit draft, self, partition, leftovers)
   var retired = copy @retired
   retired.extend(@labels.filter(label => not draft.has(label)))
   give_fresh_labels<Label, Member>(edit draft, retired, fresh_label)

@@ -65,3 +65,24 @@ test "a source of labels that repeats itself is refused" {
 test "new groups can't share a member" {
   expect teams([]).regroup([[1], [1]], one_each, numbered) fails :duplicate_member(1)
 }
+
+test "groups that stay empty keep their labels" {
+  before = teams([team("red", []), team("blue", [1]), team("green", [])])
+  expect before.regroup([[1], [], []], one_each, numbered).labeling.labels
+    == ["blue", "red", "green"]
+}
+
+test "leftover labels retire, unless they're to be reassigned" {
+  before = teams([team("red", [1, 2]), team("blue", [3]), team("green", [4])])
+  groups: List<List<Int>> = [[5], [1, 2, 3, 4]]
+  retiring = before.regroup(groups, one_each, numbered).labeling
+  expect retiring.labels == ["new0", "red"] and retiring.retired.keys() == ["blue", "green"]
+  reassigning = before.regroup(groups, one_each, numbered, leftovers: :reassign).labeling
+  expect reassigning.labels == ["blue", "red"] and reassigning.retired.keys() == ["green"]
+}
+
+test "an idle owner is reassigned before a fresh one is taken on" {
+  before = teams([team("red", [1, 2, 3]), team("blue", [])])
+  after = before.regroup([[1, 2], [3], [4]], one_each, numbered, leftovers: :reassign)
+  expect after.labeling.labels == ["red", "blue", "new0"]
+}
