@@ -6,7 +6,7 @@ pub module
 import ./draft { Draft }
 import ./matching { Edge }
 
-part handout, labeling, overlaps, problem
+part handout, labeling, moves, overlaps, problem
 
 // Says that the new group at this position must get this label, which can be an old or a new one.
 pub data Pin<Label: Owned> { label: Label, group: Int }
@@ -21,6 +21,11 @@ pub data Regrouping<Label: Key + Copy + Owned, Member: Key + Copy + Owned> {
   labeling: Labeling<Label, Member>,
   // The total weight of the members that keep their label.
   kept_weight: Int,
+  // The members whose label changed, in the order of the old groups.
+  moves: List<Move<Label, Member>>,
+  // The members that are only in the new groups, and only in the old ones. These aren't moves.
+  joined: List<Member>,
+  left: List<Member>,
 }
 
 // Labels new groups so as to keep the most weight in place that the pins allow, and among the ways
@@ -56,6 +61,9 @@ pub fn Labeling.regroup(
     kept_weight: overlaps.sum(overlap => {
       if labels[overlap.to] == @labels[overlap.from] { overlap.weight } else { 0 }
     }),
+    moves: moves_of(survivors, @labels, labels),
+    joined: partition.members_not_in(@partition),
+    left: @partition.members_not_in(partition),
     labeling: Labeling { labels, retired, partition },
   }
 }
