@@ -6,7 +6,7 @@ pub module
 import ./draft { Draft }
 import ./matching { Edge }
 
-part handout, labeling, moves, overlaps, problem
+part handout, history, labeling, moves, overlaps, problem
 
 // Says that the new group at this position must get this label, which can be an old or a new one.
 pub data Pin<Label: Owned> { label: Label, group: Int }
@@ -26,6 +26,7 @@ pub data Regrouping<Label: Key + Copy + Owned, Member: Key + Copy + Owned> {
   // The members that are only in the new groups, and only in the old ones. These aren't moves.
   joined: List<Member>,
   left: List<Member>,
+  history: History<Label>,
 }
 
 // Labels new groups so as to keep the most weight in place that the pins allow, and among the ways
@@ -64,6 +65,7 @@ pub fn Labeling.regroup(
     moves: moves_of(survivors, @labels, labels),
     joined: partition.members_not_in(@partition),
     left: @partition.members_not_in(partition),
+    history: history_of(overlaps, @labels, labels),
     labeling: Labeling { labels, retired, partition },
   }
 }
