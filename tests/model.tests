@@ -1,0 +1,182 @@
+// Compares runs of random regroupings with slow answers that follow the words of the spec.
+import random { Rng }
+import regroup { Group, Labeling, Leftovers, Move, Pin, Regrouping, Share }
+import ./helpers { numbered, teams }
+
+const member_count = 9
+
+type Groups = List<List<Int>>
+
+// Some members are left out, and some groups are empty.
+fn random_groups(edit rng: Rng) -> Groups {
+  var groups = List.filled(rng.below(5), List<Int>())
+  for member in 0..member_count {
+    if not groups.is_empty() and rng.chance(0.85) { groups[rng.below(groups.size)].push(member) }
+  }
+
+  groups
+}
+
+// Small limits give many ties and zeros.
+fn random_weights(edit rng: Rng) -> List<Int> {
+  limit = [1, 2, 4, Int.max_value() / member_count][rng.below(4)]
+  List.filled_by(member_count, _ => rng.below(limit))
+}
+
+fn random_pins(edit rng: Rng, take labels: List<Text>, group_count: Int) -> List<Pin<Text>> {
+  rng.shuffle(edit labels)
+  var pins = List<Pin<Text>>()
+  for group in 0..group_count {
+    if rng.chance(0.2) and labels.pop() is some(label) { pins.push(Pin { label, group }) }
+  }
+
+  pins
+}
+
+fn label_in(groups: [Group<Text, Int>], member: Int) -> Text? {
+  groups.first_where(group => group.members.has(member))?.label
+}
+
+// The weight and the number of the members in a new group who already had this label.
+fn kept_by(label: Str, members: [Int], before: [Group<Text, Int>], weights: [Int]) -> (Int, Int) {
+  kept = members.filter(member => label_in(before, member) == label)
+  (kept.sum(member => weights[member]), kept.size)
+}
+
+// Tries every way to label the groups from this position on.
+fn most_kept(
+  before: [Group<Text, Int>],
+  groups: Groups,
+  weights: [Int],
+  pins: [Pin<Text>],
+  chosen: List<Text>,
+) -> (Int, Int) {
+  members = groups.get(chosen.size) else return (0, 0)
+  var choices = before
+    .map(group => group.label)
+    .filter(label => not chosen.has(label) and not pins.any(pin => pin.label == label))
+  choices.push("unused")
+  if pins.first_where(pin => pin.group == chosen.size) is some(pin) { choices = [pin.label] }
+
+  var most = (0, 0)
+  for label in choices {
+    here = kept_by(label, members, before, weights)
+    rest = most_kept(before, groups, weights, pins, chosen + [label])
+    if (here.0 + rest.0, here.1 + rest.1) > most { most = (here.0 + rest.0, here.1 + rest.1) }
+  }
+
+  most
+}
+
+fn expect_right_moves(before: [Group<Text, Int>], result: Regrouping<Text, Int>, weights: [Int]) {
+  after = result.labeling.groups()
+  var moves = List<Move<Text, Int>>(), joined = List<Int>(), left = List<Int>()
+  for member, weight in weights {
+    match (label_in(before, member), label_in(after, member)) {
+      (some(from), some(to)) => if from != to { moves.push(Move { member, from, to, weight }) }
+      (none, some(_)) => joined.push(member)
+      (some(_), none) => left.push(member)
+      (none, none) => {}
+    }
+  }
+
+  expect result.moves.sorted_by(move => move.member) == moves
+  expect result.joined.sorted() == joined and result.left.sorted() == left
+}
+
+// The groups on one side that share members with two or more on the other.
+fn divided(
+  groups: [Group<Text, Int>],
+  others: [Group<Text, Int>],
+  weights: [Int],
+) -> List<(Text, Set<Share<Text>>)> {
+  groups.filter_map(group => {
+    shares = others.filter_map(other => {
+      (weight, count) = kept_by(other.label, group.members, others, weights)
+      if count > 0 { Share { label: other.label, member_count: count, weight } } else { none }
+    })
+
+    if shares.size >= 2 { (group.label, Set.of(shares)) } else { none }
+  })
+}
+
+fn expect_right_history(before: [Group<Text, Int>], result: Regrouping<Text, Int>, weights: [Int]) {
+  after = result.labeling.groups()
+  history = result.history
+  expect history.splits.map(split => (split.label, Set.of(split.into)))
+    == divided(before, after, weights)
+  expect history.merges.map(merge => (merge.label, Set.of(merge.from)))
+    == divided(after, before, weights)
+  for shares in history.splits.map(split => split.into) + history.merges.map(merge => merge.from) {
+    expect shares.map(share => -share.weight).is_sorted()
+  }
+
+  old_labels = before.map(group => group.label)
+  expect history.retired == old_labels.filter(label => not result.labeling.labels.has(label))
+  expect history.created == result.labeling.labels.filter(label => not old_labels.has(label))
+}
+
+test "a run of regroupings agrees with the model" (seed: u64, leftovers: Leftovers) {
+  var rng = random.new(seed), current = teams([]), ever_retired = List<Text>()
+  for round in 0..6 {
+    before = current.groups()
+    groups = random_groups(edit rng)
+    weights = random_weights(edit rng)
+    pins = random_pins(edit rng, current.labels + ["pinned{round}"], groups.size)
+    result = current.regroup(groups, member => weights[member], numbered, pins, leftovers)
+    labels = result.labeling.labels
+
+    expect result.labeling.groups().map(group => group.members) == groups
+    expect Set.of(labels).size == groups.size and pins.all(pin => labels[pin.group] == pin.label)
+    ever_retired.extend(result.history.retired)
+    expect result.labeling.retired.keys() == ever_retired
+    expect not labels.any(label => ever_retired.has(label))
+
+    kept =
+      result.labeling.groups().map(group => kept_by(group.label, group.members, before, weights))
+    expect result.kept_weight == kept.sum(each => each.0)
+    expect (result.kept_weight, kept.sum(each => each.1))
+      == most_kept(before, groups, weights, pins, [])
+    if leftovers is :reassign and pins.is_empty() {
+      expect result.history.retired.is_empty() or result.history.created.is_empty()
+    }
+
+    expect_right_moves(before, result, weights)
+    expect_right_history(before, result, weights)
+    current = result.labeling
+  }
+}
+
+fn random_labeling(edit rng: Rng) -> Labeling<Text, Int> {
+  teams([]).regroup(random_groups(edit rng), _ => 1, numbered).labeling
+}
+
+fn shuffled(edit rng: Rng, take groups: Groups) -> Groups {
+  rng.shuffle(edit groups)
+  for edit members in groups { rng.shuffle(edit members) }
+  groups
+}
+
+test "groups that are only reordered keep every label" (seed: u64, leftovers: Leftovers) {
+  var rng = random.new(seed)
+  before = random_labeling(edit rng)
+  weights = random_weights(edit rng)
+  groups = shuffled(edit rng, before.groups().map(group => group.members))
+  result = before.regroup(groups, member => weights[member], _ => none, [], leftovers)
+  for group in result.labeling.groups() {
+    expect before.groups().has(Group { label: group.label, members: group.members.sorted() })
+  }
+
+  expect result.moves.is_empty() and result.history.retired.is_empty()
+  expect result.history.splits.is_empty() and result.history.merges.is_empty()
+}
+
+test "the order of the new groups doesn't decide who moves" (seed: u64) {
+  var rng = random.new(seed)
+  before = random_labeling(edit rng)
+  weights = random_weights(edit rng)
+  groups = random_groups(edit rng)
+  first = before.regroup(groups, member => weights[member], numbered)
+  second = before.regroup(shuffled(edit rng, groups), member => weights[member], numbered)
+  expect first.moves.map(move => move.member) == second.moves.map(move => move.member)
+}
