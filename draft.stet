@@ -2,35 +2,71 @@
 
 pub type Draft<Label: Key + Copy + Owned> {
   pub readonly labels: List<Label?>,
+  pub readonly retired: Set<Label>,
   // The position of the group that has each label.
-  pub readonly holders: Map<Label, Size>,
+  holders: Map<Label, Size>,
 }
-  // Each is the inverse of the other, so no label goes to two groups.
+  // `holders` is the inverse of `labels`, so no label goes to two groups.
   claim every group, found in @labels {
-    if found is some(label) { @holders.get(label) == group }
+    if found is some(label) { @holders.get(label) == group and not @retired.has(label) }
   }
 
   claim every label, group in @holders { group < @labels.size and @labels[group] == label }
 
-pub fn Draft.new(group_count: Size) -> Draft<Label> {
-  Draft { labels: List.filled(group_count, none), holders: Map() }
+pub fn Draft.new(group_count: Size, take retired: Set<Label>) -> Draft<Label> {
+  Draft { labels: List.filled(group_count, none), retired, holders: Map() }
 }
 
 pub fn Draft.is_open(self, group: Size) -> Bool { @labels[group] is none }
 
-pub fn Draft.has(self, label: Label) -> Bool { @holders.has(label) }
-
-pub fn Draft.give(edit self, group: Size, label: Label) {
-  require @is_open(group), not @has(label)
-
-  @labels[group] = label
-  @holders[label] = group
+pub fn Draft.is_free(self, label: Label) -> Bool {
+  not @holders.has(label) and not @retired.has(label)
 }
 
 pub fn Draft.open_groups(self) -> List<Size> {
   List.filled_by(@labels.size, group => Size(group)).filter(group => @is_open(group))
 }
 
-pub fn Draft.finish(self) -> List<Label> {
-  @labels.map(label => label else panic("a draft is finished once every group has a label"))
+pub fn Draft.give(edit self, group: Size, label: Label) {
+  require @is_open(group), @is_free(label)
+  claim @labels == (old @labels).with_item_at(group, label) and @extends(old self)
+
+  @labels[group] = label
+  @holders[label] = group
+}
+
+// Retires each of these labels that no group has.
+pub fn Draft.retire_unused(edit self, labels: [Label]) {
+  claim @labels == old @labels
+  claim every label: Label {
+    @retired.has(label)
+      == ((old @retired).has(label) or (labels.has(label) and not @labels.has(label)))
+  }
+
+  @retired.extend(labels.filter(label => not @holders.has(label)))
+}
+
+// Returns the label of each group, and the retired labels.
+pub fn Draft.finish(take self) -> (List<Label>, Set<Label>) {
+  claim result.0.size == old @labels.size and identical(result.1, old @retired)
+  claim every group, label in result.0 { (old @labels)[group] == label and not result.1.has(label) }
+  claim are_distinct(result.0)
+
+  (
+    @labels.map(label => label else panic("a draft is finished once every group has a label")),
+    take @retired,
+  )
+}
+
+// Whether an earlier draft leads to this one just by giving out more labels.
+pub spec fn Draft.extends(self, earlier: Draft<Label>) -> Bool {
+  identical(@retired, earlier.retired)
+    and @labels.size == earlier.labels.size
+    and every group, found in earlier.labels { found is none or @labels[group] == found }
+}
+
+pub spec fn are_distinct<Label: Exact>(labels: [Label]) -> Bool {
+  every i in 0..labels.size {
+    every j in 0..i { labels[i] != labels[j] }
+  }
 }

@@ -1,16 +1,42 @@
 // The rounds in which labels are handed out. None takes back what an earlier one gave.
 part of regroup
 
+fn hand_out<Label: Key + Copy + Owned, Member: Key + Copy + Owned>(
+  before: Labeling<Label, Member>,
+  take partition: Partition<Member>,
+  overlaps: [Overlap],
+  fresh_label: fn(Int) -> Label?,
+  pins: [Pin<Label>],
+  leftovers: Leftovers,
+) -> Labeling<Label, Member> fails Problem<Label, Member> {
+  proved require are_distinct_overlaps(overlaps)
+  claim if succeeds { identical(result.partition, old partition) }
+  claim if succeeds { result.honors(pins) and result.retires_unused(before) }
+
+  var draft = Draft<Label>.new(partition.groups.size, copy before.retired)
+  give_pinned_labels<Label, Member>(edit draft, pins)
+  give_best_matches(edit draft, before.labels, overlaps)
+  give_leftovers(edit draft, before, partition, leftovers)
+  draft.retire_unused(before.labels)
+  give_fresh_labels<Label, Member>(edit draft, fresh_label)
+  (labels, retired) = draft.finish()
+  Labeling { labels, retired, partition }
+}
+
 fn give_pinned_labels<Label: Key + Copy + Owned, Member: Owned>(
   edit draft: Draft<Label>,
   pins: [Pin<Label>],
-  retired: Set<Label>,
 ) fails Problem<Label, Member> {
+  claim draft.extends(old draft)
+  claim if succeeds {
+    every pin in pins { draft.labels.get(pin.group) == some(some(pin.label)) }
+  }
+
   for pin in pins {
     if not 0 <= pin.group < draft.labels.size { fail :no_such_group(pin.group) }
-    if retired.has(pin.label) { fail :retired_label(pin.label) }
+    if draft.retired.has(pin.label) { fail :retired_label(pin.label) }
     if draft.labels[pin.group] == pin.label { continue }  // The same pin was listed before.
-    if draft.has(pin.label) { fail :duplicate_label(pin.label) }
+    if not draft.is_free(pin.label) { fail :duplicate_label(pin.label) }
     if not draft.is_open(pin.group) { fail :group_pinned_twice(pin.group) }
     draft.give(pin.group, pin.label)
   }
@@ -21,10 +47,13 @@ fn give_best_matches<Label: Key + Copy + Owned>(
   edit draft: Draft<Label>,
   old_labels: [Label],
   overlaps: [Overlap],
-  survivor_count: Size,
 ) {
+  proved require are_distinct_overlaps(overlaps)
+  claim draft.extends(old draft)
+
+  survivor_count = overlaps.sum(overlap => overlap.count)
   free = overlaps.filter(
-    overlap => draft.is_open(overlap.to) and not draft.has(old_labels[overlap.from])
+    overlap => draft.is_open(overlap.to) and draft.is_free(old_labels[overlap.from])
   )
   edges = free.map(overlap => {
     Edge { row: overlap.from, column: overlap.to, gain: gain_of(overlap, survivor_count) }
@@ -47,6 +76,8 @@ fn give_leftovers<Label: Key + Copy + Owned, Member: Key + Copy + Owned>(
   after: Partition<Member>,
   leftovers: Leftovers,
 ) {
+  claim draft.extends(old draft)
+
   // An empty group overlaps nothing, but one that's still there has to keep its label.
   var labels_of_empty = List<Label>()
   for from, label in before.labels {
@@ -69,9 +100,11 @@ fn give_in_order<Label: Key + Copy + Owned>(
   labels: [Label],
   open_groups: [Size],
 ) {
+  claim draft.extends(old draft)
+
   var next = 0
   for label in labels {
-    if next < open_groups.size and not draft.has(label) {
+    if next < open_groups.size and draft.is_free(label) {
       draft.give(open_groups[next], label)
       next += 1
     }
@@ -80,9 +113,10 @@ fn give_in_order<Label: Key + Copy + Owned>(
 
 fn give_fresh_labels<Label: Key + Copy + Owned, Member: Owned>(
   edit draft: Draft<Label>,
-  retired: Set<Label>,
   fresh_label: fn(Int) -> Label?,
 ) fails Problem<Label, Member> {
+  claim draft.extends(old draft)
+
   var offered = Set<Label>()
   for group in draft.open_groups() {
     while draft.is_open(group) {
@@ -90,7 +124,7 @@ fn give_fresh_labels<Label: Key + Copy + Owned, Member: Owned>(
 
       // A function that repeats itself could keep this loop going forever.
       if not offered.add(label) { fail :repeated_fresh_label(label) }
-      if not draft.has(label) and not retired.has(label) { draft.give(group, label) }
+      if draft.is_free(label) { draft.give(group, label) }
     }
   }
 }

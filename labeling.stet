@@ -41,12 +41,6 @@ pub fn Labeling.label_of(self, member: Member) -> Label? {
   @labels[try @partition.group_of.get(member)]
 }
 
-pub spec fn are_distinct<Label: Exact>(labels: [Label]) -> Bool {
-  every i in 0..labels.size {
-    every j in 0..i { labels[i] != labels[j] }
-  }
-}
-
 // Groups that have no member in common, and the position of each member's group.
 type Partition<Member: Key + Copy + Owned> {
   groups: List<List<Member>>,

@@ -29,12 +29,20 @@ fn survivors_of<Label: Owned, Member: Key + Copy + Owned>(
 // Returns an overlap for each pair of groups that share a member, in order of their first
 // survivors.
 fn overlaps_of<Member>(survivors: [Survivor<Member>]) -> List<Overlap> {
+  claim are_distinct_overlaps(result)
+
   var by_pair = Map<(Size, Size), Overlap>()
   for Survivor { from, to, weight, .. } in survivors {
+    invariant every pair, overlap in by_pair { pair == (overlap.from, overlap.to) }
+
     edit overlap = by_pair.get_or_insert((from, to), Overlap { from, to, count: 0, weight: 0 })
     overlap.count += 1
     overlap.weight += weight
   }
 
   by_pair.values()
+}
+
+spec fn are_distinct_overlaps(overlaps: [Overlap]) -> Bool {
+  overlaps.all_distinct(overlap => (overlap.from, overlap.to))
 }

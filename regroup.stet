@@ -3,7 +3,7 @@
 
 pub module
 
-import ./draft { Draft }
+import ./draft { Draft, are_distinct }
 import ./matching { Edge }
 
 part handout, history, labeling, moves, overlaps, problem
@@ -45,27 +45,37 @@ pub fn Labeling.regroup(
   pins: [Pin<Label>] = [],
   leftovers: Leftovers = :retire,
 ) -> Regrouping<Label, Member> fails Problem<Label, Member> {
+  claim if succeeds { result.labeling.partition.groups == old groups }
+  claim if succeeds {
+    result.labeling.honors(pins) and result.labeling.retires_unused(self)
+  }
+
   partition = partition_of<Label, Member>(groups)
   survivors = survivors_of<Label, Member>(@partition, partition, weight_of)
   overlaps = overlaps_of(survivors)
-
-  var draft = Draft<Label>.new(partition.groups.size)
-  give_pinned_labels<Label, Member>(edit draft, pins, @retired)
-  give_best_matches(edit draft, @labels, overlaps, survivors.size)
-  give_leftovers(edit draft, self, partition, leftovers)
-  var retired = copy @retired
-  retired.extend(@labels.filter(label => not draft.has(label)))
-  give_fresh_labels<Label, Member>(edit draft, retired, fresh_label)
-  labels = draft.finish()
+  labeling = hand_out(self, partition, overlaps, fresh_label, pins, leftovers)
+  labels = labeling.labels
 
   Regrouping {
     kept_weight: overlaps.sum(overlap => {
       if labels[overlap.to] == @labels[overlap.from] { overlap.weight } else { 0 }
     }),
     moves: moves_of(survivors, @labels, labels),
-    joined: partition.members_not_in(@partition),
-    left: @partition.members_not_in(partition),
+    joined: labeling.partition.members_not_in(@partition),
+    left: @partition.members_not_in(labeling.partition),
     history: history_of(overlaps, @labels, labels),
-    labeling: Labeling { labels, retired, partition },
+    labeling,
+  }
+}
+
+pub spec fn Labeling.honors(self, pins: [Pin<Label>]) -> Bool {
+  every pin in pins { @labels.get(pin.group) == pin.label }
+}
+
+// What's retired is what already was, and the earlier labels that no group has now.
+pub spec fn Labeling.retires_unused(self, before: Labeling<Label, Member>) -> Bool {
+  every label: Label {
+    @retired.has(label)
+      == (before.retired.has(label) or (before.labels.has(label) and not @labels.has(label)))
   }
 }
