@@ -19,6 +19,15 @@ pub fn Labeling.new(
   groups: [Group<Label, Member>],
   retired: [Label] = [],
 ) -> Labeling<Label, Member> fails Problem<Label, Member> {
+  claim if succeeds {
+    result.labels == groups.map(group => group.label)
+      and result.partition.groups == groups.map(group => group.members)
+  }
+
+  claim if succeeds {
+    every label: Label { result.retired.has(label) == retired.has(label) }
+  }
+
   labels = groups.map(group => group.label)
   retired_set = Set.of(retired)
   var seen = Set<Label>()
@@ -33,11 +42,24 @@ pub fn Labeling.new(
 
 // Returns a copy of the groups with their labels, in the order that they were given.
 pub fn Labeling.groups(self) -> List<Group<Label, Member>> {
+  claim result.size == @labels.size
+  claim every at, group in result {
+    group.label == @labels[at] and group.members == @partition.groups[at]
+  }
+
   List.filled_by(@labels.size, at => Group { label: @labels[at], members: @partition.groups[at] })
 }
 
 // Returns the label of a member's group, or none if it isn't in any.
 pub fn Labeling.label_of(self, member: Member) -> Label? {
+  claim every at, members in @partition.groups {
+    if members.has(member) { result == @labels[at] }
+  }
+
+  claim if result is not none {
+    any members in @partition.groups { members.has(member) }
+  }
+
   @labels[try @partition.group_of.get(member)]
 }
 
@@ -46,13 +68,33 @@ type Partition<Member: Key + Copy + Owned> {
   groups: List<List<Member>>,
   group_of: Map<Member, Size>,
 }
+  claim every at, members in @groups {
+    every member in members { @group_of.get(member) == at }
+  }
+
+  claim every member, at in @group_of { at < @groups.size and @groups[at].has(member) }
 
 fn partition_of<Label: Owned, Member: Key + Copy + Owned>(
   take groups: List<List<Member>>,
 ) -> Partition<Member> {
+  claim if succeeds { result.groups == old groups }
+
   var group_of = Map<Member, Size>()
   for at, members in groups {
-    for member in members {
+    invariant every done in 0..at {
+      every member in groups[done] { group_of.get(member) == done }
+    }
+
+    invariant every member, found in group_of { found < at and groups[found].has(member) }
+
+    for index, member in members {
+      invariant every done in 0..at {
+        every other in groups[done] { group_of.get(other) == done }
+      }
+
+      invariant every other in members[..index] { group_of.get(other) == at }
+      invariant every other, found in group_of { found <= at and groups[found].has(other) }
+
       if group_of.put(member, at) is not none {
         fail Problem<Label, Member>.duplicate_member(member)
       }

@@ -3,15 +3,30 @@ part of regroup
 // A member whose label changed.
 pub data Move<Label: Owned, Member: Owned> { member: Member, from: Label, to: Label, weight: Int }
 
-fn moves_of<Label: Key + Copy + Owned, Member: Copy + Owned>(
+fn moves_of<Label: Key + Copy + Owned, Member: Key + Copy + Owned>(
   survivors: [Survivor<Member>],
-  old_labels: [Label],
-  new_labels: [Label],
+  before: Labeling<Label, Member>,
+  after: Labeling<Label, Member>,
 ) -> List<Move<Label, Member>> {
+  proved require are_placed(survivors, before.partition, after.partition)
+  claim result.map(move => move.member) == survivors
+    .map(survivor => survivor.member)
+    .filter(member => before.label_of(member) != after.label_of(member))
+  claim every move in result {
+    before.label_of(move.member) == move.from and after.label_of(move.member) == move.to
+  }
+
   var moves = List<Move<Label, Member>>()
-  for survivor in survivors {
-    from = old_labels[survivor.from]
-    to = new_labels[survivor.to]
+  for at, survivor in survivors {
+    invariant moves.map(move => move.member) == survivors[..at]
+      .map(each => each.member)
+      .filter(member => before.label_of(member) != after.label_of(member))
+    invariant every move in moves {
+      before.label_of(move.member) == move.from and after.label_of(move.member) == move.to
+    }
+
+    from = before.labels[survivor.from]
+    to = after.labels[survivor.to]
     if from != to {
       moves.push(Move { member: survivor.member, from, to, weight: survivor.weight })
     }
@@ -21,6 +36,10 @@ fn moves_of<Label: Key + Copy + Owned, Member: Copy + Owned>(
 }
 
 fn Partition.members_not_in(self, other: Partition<Member>) -> List<Member> {
+  claim every member: Member {
+    result.has(member) == (@group_of.has(member) and not other.group_of.has(member))
+  }
+
   var members = List<Member>()
   for member, _ in @group_of {
     if not other.group_of.has(member) { members.push(member) }

@@ -14,8 +14,16 @@ fn survivors_of<Label: Owned, Member: Key + Copy + Owned>(
   after: Partition<Member>,
   weight_of: pure fn(Member) -> Int,
 ) -> List<Survivor<Member>> fails Problem<Label, Member> {
+  claim if succeeds {
+    are_survivors(result, before.group_of.keys(), before, after, weight_of)
+  }
+
   var survivors = List<Survivor<Member>>(), total = 0
-  for member, from in before.group_of {
+  for at in 0..before.group_of.size {
+    invariant are_survivors(survivors, before.group_of.keys()[..at], before, after, weight_of)
+
+    member = before.group_of.key_at(at)
+    from = before.group_of.value_at(at)
     to = after.group_of.get(member) else continue
     weight = weight_of(member)
     if weight < 0 { fail :negative_weight(member) }
@@ -24,6 +32,29 @@ fn survivors_of<Label: Owned, Member: Key + Copy + Owned>(
   }
 
   survivors
+}
+
+spec fn are_survivors<Member: Key + Copy + Owned>(
+  survivors: [Survivor<Member>],
+  members: [Member],
+  before: Partition<Member>,
+  after: Partition<Member>,
+  weight_of: pure fn(Member) -> Int,
+) -> Bool {
+  survivors.map(survivor => survivor.member) == members.filter(member => after.group_of.has(member))
+    and are_placed(survivors, before, after)
+    and every survivor in survivors { survivor.weight == weight_of(survivor.member) }
+}
+
+spec fn are_placed<Member: Key + Copy + Owned>(
+  survivors: [Survivor<Member>],
+  before: Partition<Member>,
+  after: Partition<Member>,
+) -> Bool {
+  every survivor in survivors {
+    before.group_of.get(survivor.member) == survivor.from
+      and after.group_of.get(survivor.member) == survivor.to
+  }
 }
 
 // Returns an overlap for each pair of groups that share a member, in order of their first

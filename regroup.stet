@@ -6,7 +6,7 @@ pub module
 import ./draft { Draft, are_distinct }
 import ./matching { Edge }
 
-part handout, history, labeling, moves, overlaps, problem
+part handout, history, labeling, moves, overlaps, problem, rules
 
 // Says that the new group at this position must get this label, which can be an old or a new one.
 pub data Pin<Label: Owned> { label: Label, group: Int }
@@ -50,6 +50,12 @@ pub fn Labeling.regroup(
     result.labeling.honors(pins) and result.labeling.retires_unused(self)
   }
 
+  claim if succeeds { are_the_moves(result.moves, self, result.labeling) }
+  claim if succeeds {
+    are_only_in(result.joined, result.labeling, self)
+      and are_only_in(result.left, self, result.labeling)
+  }
+
   partition = partition_of<Label, Member>(groups)
   survivors = survivors_of<Label, Member>(@partition, partition, weight_of)
   overlaps = overlaps_of(survivors)
@@ -60,22 +66,10 @@ pub fn Labeling.regroup(
     kept_weight: overlaps.sum(overlap => {
       if labels[overlap.to] == @labels[overlap.from] { overlap.weight } else { 0 }
     }),
-    moves: moves_of(survivors, @labels, labels),
+    moves: moves_of(survivors, self, labeling),
     joined: labeling.partition.members_not_in(@partition),
     left: @partition.members_not_in(labeling.partition),
     history: history_of(overlaps, @labels, labels),
     labeling,
-  }
-}
-
-pub spec fn Labeling.honors(self, pins: [Pin<Label>]) -> Bool {
-  every pin in pins { @labels.get(pin.group) == pin.label }
-}
-
-// What's retired is what already was, and the earlier labels that no group has now.
-pub spec fn Labeling.retires_unused(self, before: Labeling<Label, Member>) -> Bool {
-  every label: Label {
-    @retired.has(label)
-      == (before.retired.has(label) or (before.labels.has(label) and not @labels.has(label)))
   }
 }
