@@ -14,6 +14,7 @@ fn survivors_of<Label: Owned, Member: Key + Copy + Owned>(
   after: Partition<Member>,
   weight_of: pure fn(Member) -> Int,
 ) -> List<Survivor<Member>> fails Problem<Label, Member> {
+  from before
   claim if succeeds {
     are_survivors(result, before.group_of.keys(), before, after, weight_of)
   }
@@ -25,7 +26,7 @@ fn survivors_of<Label: Owned, Member: Key + Copy + Owned>(
     member = before.group_of.key_at(at)
     from = before.group_of.value_at(at)
     to = after.group_of.get(member) else continue
-    weight = weight_of(member)
+    weight = weigh(member, weight_of)
     if weight < 0 { fail :negative_weight(member) }
     total = total.checked_add(weight) else fail :too_heavy
     survivors.push(Survivor { member, from, to, weight })
@@ -33,6 +34,9 @@ fn survivors_of<Label: Owned, Member: Key + Copy + Owned>(
 
   survivors
 }
+
+// A proof can say that this returns, which it can't say of the caller's function itself.
+fn weigh<Member>(member: Member, weight_of: pure fn(Member) -> Int) -> Int { weight_of(member) }
 
 spec fn are_survivors<Member: Key + Copy + Owned>(
   survivors: [Survivor<Member>],
@@ -43,7 +47,9 @@ spec fn are_survivors<Member: Key + Copy + Owned>(
 ) -> Bool {
   survivors.map(survivor => survivor.member) == members.filter(member => after.group_of.has(member))
     and are_placed(survivors, before, after)
-    and every survivor in survivors { survivor.weight == weight_of(survivor.member) }
+    and every survivor in survivors {
+      weigh(survivor.member, weight_of) returns _ and survivor.weight == weight_of(survivor.member)
+    }
 }
 
 spec fn are_placed<Member: Key + Copy + Owned>(
@@ -60,11 +66,15 @@ spec fn are_placed<Member: Key + Copy + Owned>(
 // Returns an overlap for each pair of groups that share a member, in order of their first
 // survivors.
 fn overlaps_of<Member>(survivors: [Survivor<Member>]) -> List<Overlap> {
-  claim are_distinct_overlaps(result)
+  claim are_distinct_overlaps(result) and are_totals(result, survivors)
 
   var by_pair = Map<(Size, Size), Overlap>()
-  for Survivor { from, to, weight, .. } in survivors {
-    invariant every pair, overlap in by_pair { pair == (overlap.from, overlap.to) }
+  for at, Survivor { from, to, weight, .. } in survivors {
+    invariant every pair, overlap in by_pair {
+      pair == (overlap.from, overlap.to) and overlap.is_total_of(survivors[..at])
+    }
+
+    invariant every survivor in survivors[..at] { by_pair.has((survivor.from, survivor.to)) }
 
     edit overlap = by_pair.get_or_insert((from, to), Overlap { from, to, count: 0, weight: 0 })
     overlap.count += 1
@@ -76,4 +86,67 @@ fn overlaps_of<Member>(survivors: [Survivor<Member>]) -> List<Overlap> {
 
 spec fn are_distinct_overlaps(overlaps: [Overlap]) -> Bool {
   overlaps.all_distinct(overlap => (overlap.from, overlap.to))
+}
+
+spec fn are_totals<Member>(overlaps: [Overlap], survivors: [Survivor<Member>]) -> Bool {
+  (every overlap in overlaps { overlap.is_total_of(survivors) }) and every survivor in survivors {
+    any overlap in overlaps { overlap.holds(survivor) }
+  }
+}
+
+spec fn Overlap.is_total_of<Member>(self, survivors: [Survivor<Member>]) -> Bool {
+  @weight == survivors.sum(survivor => if @holds(survivor) { survivor.weight } else { 0 })
+    and @count == survivors.sum(survivor => if @holds(survivor) { 1 } else { 0 })
+}
+
+spec fn Overlap.holds<Member>(self, survivor: Survivor<Member>) -> Bool {
+  survivor.from == @from and survivor.to == @to
+}
+
+// Whether a member that goes from this old group to this new one keeps its label.
+spec fn stays<Label: Key + Copy + Owned>(
+  from: Int,
+  to: Int,
+  old_labels: [Label],
+  labels: [Label],
+) -> Bool {
+  0 <= from < old_labels.size and 0 <= to < labels.size and old_labels[from] == labels[to]
+}
+
+spec fn weight_in_place<Label: Key + Copy + Owned>(
+  overlaps: [Overlap],
+  old_labels: [Label],
+  labels: [Label],
+) -> Int {
+  overlaps.sum(overlap => if stays(overlap.from, overlap.to, old_labels, labels) {
+    overlap.weight
+  } else {
+    0
+  })
+}
+
+spec fn count_in_place<Label: Key + Copy + Owned>(
+  overlaps: [Overlap],
+  old_labels: [Label],
+  labels: [Label],
+) -> Int {
+  overlaps.sum(overlap => if stays(overlap.from, overlap.to, old_labels, labels) {
+    overlap.count
+  } else {
+    0
+  })
+}
+
+fn kept_weight_of<Label: Key + Copy + Owned>(
+  overlaps: [Overlap],
+  old_labels: [Label],
+  labels: [Label],
+) -> Int {
+  claim result == weight_in_place(overlaps, old_labels, labels)
+
+  overlaps.sum(overlap => if old_labels[overlap.from] == labels[overlap.to] {
+    overlap.weight
+  } else {
+    0
+  })
 }

@@ -7,6 +7,7 @@ import ./draft { Draft, are_distinct }
 import ./matching { Edge }
 
 part handout, history, labeling, moves, overlaps, problem, rules
+part proofs/tally
 
 // Says that the new group at this position must get this label, which can be an old or a new one.
 pub data Pin<Label: Owned> { label: Label, group: Int }
@@ -50,6 +51,10 @@ pub fn Labeling.regroup(
     result.labeling.honors(pins) and result.labeling.retires_unused(self)
   }
 
+  claim if succeeds {
+    result.kept_weight == @weight_kept_by(result.labeling, weight_of)
+  }
+
   claim if succeeds { are_the_moves(result.moves, self, result.labeling) }
   claim if succeeds {
     are_only_in(result.joined, result.labeling, self)
@@ -60,16 +65,14 @@ pub fn Labeling.regroup(
   survivors = survivors_of<Label, Member>(@partition, partition, weight_of)
   overlaps = overlaps_of(survivors)
   labeling = hand_out(self, partition, overlaps, fresh_label, pins, leftovers)
-  labels = labeling.labels
+  proof overlaps_measure_kept(self, labeling, weight_of, survivors, overlaps)
 
   Regrouping {
-    kept_weight: overlaps.sum(overlap => {
-      if labels[overlap.to] == @labels[overlap.from] { overlap.weight } else { 0 }
-    }),
+    kept_weight: kept_weight_of(overlaps, @labels, labeling.labels),
     moves: moves_of(survivors, self, labeling),
     joined: labeling.partition.members_not_in(@partition),
     left: @partition.members_not_in(labeling.partition),
-    history: history_of(overlaps, @labels, labels),
+    history: history_of(overlaps, @labels, labeling.labels),
     labeling,
   }
 }

@@ -39,3 +39,19 @@ pub spec fn are_only_in<Label: Key + Copy + Owned, Member: Key + Copy + Owned>(
 pub spec fn Labeling.members_also_in(self, other: Labeling<Label, Member>) -> List<Member> {
   @partition.group_of.keys().filter(member => other.partition.group_of.has(member))
 }
+
+// What the members weigh who have the same label in both.
+pub spec fn Labeling.weight_kept_by(
+  self,
+  after: Labeling<Label, Member>,
+  weight_of: pure fn(Member) -> Int,
+) -> Int {
+  @members_also_in(after)
+    .sum(member => if @label_of(member) == after.label_of(member) { weight_of(member) } else { 0 })
+}
+
+// How many members have the same label in both.
+pub spec fn Labeling.count_kept_by(self, after: Labeling<Label, Member>) -> Int {
+  @members_also_in(after)
+    .sum(member => if @label_of(member) == after.label_of(member) { 1 } else { 0 })
+}

@@ -1,0 +1,153 @@
+// What a labeling keeps can be added up by overlaps, instead of member by member.
+part of regroup
+
+proof fn overlaps_measure_kept<Label: Key + Copy + Owned, Member: Key + Copy + Owned>(
+  before: Labeling<Label, Member>,
+  after: Labeling<Label, Member>,
+  weight_of: pure fn(Member) -> Int,
+  survivors: [Survivor<Member>],
+  overlaps: [Overlap],
+) {
+  require survivors.map(survivor => survivor.member) == before.members_also_in(after)
+  require are_placed(survivors, before.partition, after.partition)
+  require every survivor in survivors {
+    weigh(survivor.member, weight_of) returns _ and survivor.weight == weight_of(survivor.member)
+  }
+
+  require are_distinct_overlaps(overlaps), are_totals(overlaps, survivors)
+  claim before.weight_kept_by(after, weight_of)
+    == weight_in_place(overlaps, before.labels, after.labels)
+  claim before.count_kept_by(after) == count_in_place(overlaps, before.labels, after.labels)
+
+  prove every survivor in survivors {
+    stays(survivor.from, survivor.to, before.labels, after.labels)
+      == (before.label_of(survivor.member) == after.label_of(survivor.member))
+  }
+
+  prove before.weight_kept_by(after, weight_of)
+    == survivors.sum(
+      survivor => if before.label_of(survivor.member) == after.label_of(survivor.member) {
+        weight_of(survivor.member)
+      } else {
+        0
+      }
+    )
+
+  prove before.count_kept_by(after)
+    == survivors.sum(
+      survivor => if before.label_of(survivor.member) == after.label_of(survivor.member) {
+        1
+      } else {
+        0
+      }
+    )
+
+  sum_same(
+    survivors,
+    survivor => if before.label_of(survivor.member) == after.label_of(survivor.member) {
+      weight_of(survivor.member)
+    } else {
+      0
+    },
+    survivor => if stays(survivor.from, survivor.to, before.labels, after.labels) {
+      survivor.weight
+    } else {
+      0
+    },
+  )
+  sum_same(
+    survivors,
+    survivor => if before.label_of(survivor.member) == after.label_of(survivor.member) {
+      1
+    } else {
+      0
+    },
+    survivor => if stays(survivor.from, survivor.to, before.labels, after.labels) { 1 } else { 0 },
+  )
+  sum_by_overlaps(
+    overlaps,
+    survivors,
+    before.labels,
+    after.labels,
+    overlap => overlap.weight,
+    survivor => survivor.weight,
+  )
+  sum_by_overlaps(
+    overlaps,
+    survivors,
+    before.labels,
+    after.labels,
+    overlap => overlap.count,
+    _ => 1,
+  )
+}
+
+proof fn sum_by_overlaps<Label: Key + Copy + Owned, Member>(
+  overlaps: [Overlap],
+  survivors: [Survivor<Member>],
+  old_labels: [Label],
+  labels: [Label],
+  total: fn(Overlap) -> Int,
+  amount: fn(Survivor<Member>) -> Int,
+) {
+  require are_distinct_overlaps(overlaps)
+  require every survivor in survivors {
+    any overlap in overlaps { overlap.holds(survivor) }
+  }
+
+  require every overlap in overlaps {
+    total(overlap)
+      == survivors.sum(survivor => if overlap.holds(survivor) { amount(survivor) } else { 0 })
+  }
+
+  claim overlaps.sum(overlap => if stays(overlap.from, overlap.to, old_labels, labels) {
+    total(overlap)
+  } else {
+    0
+  })
+    == survivors.sum(survivor => if stays(survivor.from, survivor.to, old_labels, labels) {
+      amount(survivor)
+    } else {
+      0
+    })
+
+  prove every survivor in survivors {
+    overlaps.sum(
+      overlap => if overlap.holds(survivor)
+          and stays(overlap.from, overlap.to, old_labels, labels) {
+        amount(survivor)
+      } else {
+        0
+      }
+    ) == if stays(survivor.from, survivor.to, old_labels, labels) { amount(survivor) } else { 0 }
+  } by {
+    counted_once(
+      overlaps,
+      survivor,
+      if stays(survivor.from, survivor.to, old_labels, labels) { amount(survivor) } else { 0 },
+    )
+  }
+
+  sum_by_rows_or_columns(
+    overlaps,
+    survivors,
+    (overlap, survivor) => if overlap.holds(survivor)
+        and stays(overlap.from, overlap.to, old_labels, labels) {
+      amount(survivor)
+    } else {
+      0
+    },
+    overlap => if stays(overlap.from, overlap.to, old_labels, labels) { total(overlap) } else { 0 },
+    survivor => if stays(survivor.from, survivor.to, old_labels, labels) {
+      amount(survivor)
+    } else {
+      0
+    },
+  )
+}
+
+proof fn counted_once<Member>(overlaps: [Overlap], survivor: Survivor<Member>, amount: Int) {
+  require are_distinct_overlaps(overlaps)
+  claim overlaps.sum(overlap => if overlap.holds(survivor) { amount } else { 0 })
+    == if any overlap in overlaps { overlap.holds(survivor) } { amount } else { 0 }
+}
