@@ -20,6 +20,8 @@ pub fn Draft.new(group_count: Size, take retired: Set<Label>) -> Draft<Label> {
 pub fn Draft.is_open(self, group: Size) -> Bool { @labels[group] is none }
 
 pub fn Draft.is_free(self, label: Label) -> Bool {
+  claim result == (not @labels.has(label) and not @retired.has(label))
+
   not @holders.has(label) and not @retired.has(label)
 }
 
@@ -69,4 +71,11 @@ pub spec fn are_distinct<Label: Exact>(labels: [Label]) -> Bool {
   every i in 0..labels.size {
     every j in 0..i { labels[i] != labels[j] }
   }
+}
+
+// Whether giving out more labels could end with these.
+pub spec fn Draft.leads_to(self, labels: [Label]) -> Bool {
+  labels.size == @labels.size
+    and are_distinct(labels)
+    and every group, found in @labels { found is none or found == labels[group] }
 }

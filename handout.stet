@@ -9,17 +9,32 @@ fn hand_out<Label: Key + Copy + Owned, Member: Key + Copy + Owned>(
   pins: [Pin<Label>],
   leftovers: Leftovers,
 ) -> Labeling<Label, Member> fails Problem<Label, Member> {
-  proved require are_distinct_overlaps(overlaps)
+  proved require are_distinct_overlaps(overlaps),
+    are_between(overlaps, before.labels.size, partition.groups.size)
   claim if succeeds { identical(result.partition, old partition) }
   claim if succeeds { result.honors(pins) and result.retires_unused(before) }
+  claim if succeeds {
+    every rival: Labeling<Label, Member> {
+      if rival.labels.size == result.labels.size and rival.honors(pins) {
+        keeps_no_more(overlaps, before.labels, rival.labels, result.labels)
+      }
+    }
+  }
 
   var draft = Draft<Label>.new(partition.groups.size, copy before.retired)
   give_pinned_labels<Label, Member>(edit draft, pins)
+  spec pinned = draft
   give_best_matches(edit draft, before.labels, overlaps)
+  spec matched = draft
   give_leftovers(edit draft, before, partition, leftovers)
   draft.retire_unused(before.labels)
   give_fresh_labels<Label, Member>(edit draft, fresh_label)
   (labels, retired) = draft.finish()
+  prove matched.leads_to(labels)
+  prove every rival: Labeling<Label, Member> {
+    if rival.labels.size == labels.size and rival.honors(pins) { pinned.leads_to(rival.labels) }
+  }
+
   Labeling { labels, retired, partition }
 }
 
@@ -30,6 +45,11 @@ fn give_pinned_labels<Label: Key + Copy + Owned, Member: Owned>(
   claim draft.extends(old draft)
   claim if succeeds {
     every pin in pins { draft.labels.get(pin.group) == some(some(pin.label)) }
+  }
+
+  claim every group, found in draft.labels {
+    found == (old draft).labels[group]
+      or any pin in pins { pin.group == group and found == pin.label }
   }
 
   for pin in pins {
@@ -48,20 +68,75 @@ fn give_best_matches<Label: Key + Copy + Owned>(
   old_labels: [Label],
   overlaps: [Overlap],
 ) {
-  proved require are_distinct_overlaps(overlaps)
+  proved require are_distinct_overlaps(overlaps),
+    are_between(overlaps, old_labels.size, draft.labels.size)
+  proved require are_distinct(old_labels),
+    every label in old_labels { not draft.retired.has(label) }
   claim draft.extends(old draft)
+  claim every rival: List<Label> {
+    every labels: List<Label> {
+      if (old draft).leads_to(rival) and draft.leads_to(labels) {
+        keeps_no_more(overlaps, old_labels, rival, labels)
+      }
+    }
+  }
 
-  survivor_count = overlaps.sum(overlap => overlap.count)
-  free = overlaps.filter(
-    overlap => draft.is_open(overlap.to) and draft.is_free(old_labels[overlap.from])
-  )
-  edges = free.map(overlap => {
-    Edge { row: overlap.from, column: overlap.to, gain: gain_of(overlap, survivor_count) }
-  })
+  spec pinned = draft
+  edges = free_edges(draft, old_labels, overlaps)
+  columns = matching.best_matching(old_labels.size, draft.labels.size, edges)
+  for from, found in columns {
+    invariant draft.extends(pinned)
+    invariant every done in 0..from {
+      if columns[done] is some(to) {
+        to < draft.labels.size and draft.labels[to] == old_labels[done]
+      }
+    }
 
-  for from, found in matching.best_matching(old_labels.size, draft.labels.size, edges) {
     if found is some(to) { draft.give(to, old_labels[from]) }
   }
+
+  prove every rival: List<Label> {
+    every labels: List<Label> {
+      if pinned.leads_to(rival) and draft.leads_to(labels) {
+        keeps_no_more(overlaps, old_labels, rival, labels)
+      }
+    }
+  } by {
+    best_matching_keeps_most(pinned, old_labels, overlaps, edges, columns, rival, labels)
+  }
+}
+
+fn free_edges<Label: Key + Copy + Owned>(
+  draft: Draft<Label>,
+  old_labels: [Label],
+  overlaps: [Overlap],
+) -> List<Edge> {
+  proved require are_distinct_overlaps(overlaps)
+  claim matching.are_distinct_pairs(result) and are_free_edges(result, draft, old_labels, overlaps)
+
+  survivor_count = overlaps.sum(overlap => overlap.count)
+  var edges = List<Edge>()
+  for at, overlap in overlaps {
+    invariant matching.are_distinct_pairs(edges)
+    invariant every edge in edges {
+      any done in overlaps[..at] { done.from == edge.row and done.to == edge.column }
+    }
+
+    invariant every columns: List<Size?> {
+      matching.total_gain(edges, columns)
+        == free_gain(draft, old_labels, overlaps[..at], columns, survivor_count + 1)
+    }
+
+    if draft.is_open(overlap.to) and draft.is_free(old_labels[overlap.from]) {
+      edges.push(Edge {
+        row: overlap.from,
+        column: overlap.to,
+        gain: gain_of(overlap, survivor_count),
+      })
+    }
+  }
+
+  edges
 }
 
 // One unit of weight is worth more than all the members together, so their number only breaks ties.

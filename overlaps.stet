@@ -95,7 +95,8 @@ spec fn are_totals<Member>(overlaps: [Overlap], survivors: [Survivor<Member>]) -
 }
 
 spec fn Overlap.is_total_of<Member>(self, survivors: [Survivor<Member>]) -> Bool {
-  @weight == survivors.sum(survivor => if @holds(survivor) { survivor.weight } else { 0 })
+  (any survivor in survivors { @holds(survivor) })
+    and @weight == survivors.sum(survivor => if @holds(survivor) { survivor.weight } else { 0 })
     and @count == survivors.sum(survivor => if @holds(survivor) { 1 } else { 0 })
 }
 

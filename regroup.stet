@@ -7,7 +7,7 @@ import ./draft { Draft, are_distinct }
 import ./matching { Edge }
 
 part handout, history, labeling, moves, overlaps, problem, rules
-part proofs/tally
+part proofs/optimal, proofs/tally
 
 // Says that the new group at this position must get this label, which can be an old or a new one.
 pub data Pin<Label: Owned> { label: Label, group: Int }
@@ -55,6 +55,14 @@ pub fn Labeling.regroup(
     result.kept_weight == @weight_kept_by(result.labeling, weight_of)
   }
 
+  claim if succeeds {
+    every rival: Labeling<Label, Member> {
+      if rival.partition.groups == old groups and rival.honors(pins) {
+        @is_kept_no_better_by(rival, result.labeling, weight_of)
+      }
+    }
+  }
+
   claim if succeeds { are_the_moves(result.moves, self, result.labeling) }
   claim if succeeds {
     are_only_in(result.joined, result.labeling, self)
@@ -66,6 +74,14 @@ pub fn Labeling.regroup(
   overlaps = overlaps_of(survivors)
   labeling = hand_out(self, partition, overlaps, fresh_label, pins, leftovers)
   proof overlaps_measure_kept(self, labeling, weight_of, survivors, overlaps)
+  prove every rival: Labeling<Label, Member> {
+    if rival.partition.groups == labeling.partition.groups and rival.honors(pins) {
+      @is_kept_no_better_by(rival, labeling, weight_of)
+    }
+  } by {
+    same_groups_same_members(self, rival, labeling)
+    overlaps_measure_kept(self, rival, weight_of, survivors, overlaps)
+  }
 
   Regrouping {
     kept_weight: kept_weight_of(overlaps, @labels, labeling.labels),

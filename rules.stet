@@ -55,3 +55,16 @@ pub spec fn Labeling.count_kept_by(self, after: Labeling<Label, Member>) -> Int 
   @members_also_in(after)
     .sum(member => if @label_of(member) == after.label_of(member) { 1 } else { 0 })
 }
+
+// The rival keeps less weight in place than the best does, or the same weight and no more members.
+pub spec fn Labeling.is_kept_no_better_by(
+  self,
+  rival: Labeling<Label, Member>,
+  best: Labeling<Label, Member>,
+  weight_of: pure fn(Member) -> Int,
+) -> Bool {
+  rival_weight = @weight_kept_by(rival, weight_of)
+  best_weight = @weight_kept_by(best, weight_of)
+  rival_weight < best_weight
+    or (rival_weight == best_weight and @count_kept_by(rival) <= @count_kept_by(best))
+}

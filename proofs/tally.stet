@@ -151,3 +151,16 @@ proof fn counted_once<Member>(overlaps: [Overlap], survivor: Survivor<Member>, a
   claim overlaps.sum(overlap => if overlap.holds(survivor) { amount } else { 0 })
     == if any overlap in overlaps { overlap.holds(survivor) } { amount } else { 0 }
 }
+
+proof fn same_groups_same_members<Label: Key + Copy + Owned, Member: Key + Copy + Owned>(
+  before: Labeling<Label, Member>,
+  one: Labeling<Label, Member>,
+  other: Labeling<Label, Member>,
+) {
+  require one.partition.groups == other.partition.groups
+  claim every member: Member {
+    one.partition.group_of.get(member) == other.partition.group_of.get(member)
+  }
+
+  claim before.members_also_in(one) == before.members_also_in(other)
+}
