@@ -25,6 +25,9 @@ fn history_of<Label: Key + Copy + Owned>(
   old_labels: [Label],
   new_labels: [Label],
 ) -> History<Label> {
+  claim result.retired == old_labels.filter(label => not new_labels.has(label))
+  claim result.created == new_labels.filter(label => not old_labels.has(label))
+
   var outgoing = List.filled(old_labels.size, List<Share<Label>>())
   var incoming = List.filled(new_labels.size, List<Share<Label>>())
   for overlap in overlaps {
@@ -63,6 +66,8 @@ fn heaviest_first<Label: Owned>(take shares: List<Share<Label>>) -> List<Share<L
 }
 
 fn labels_not_in<Label: Key + Copy + Owned>(labels: [Label], others: [Label]) -> List<Label> {
+  claim result == labels.filter(label => not others.has(label))
+
   excluded = Set.of(others)
   labels.filter(label => not excluded.has(label))
 }

@@ -7,7 +7,7 @@ import ./draft { Draft, are_distinct }
 import ./matching { Edge }
 
 part handout, history, labeling, moves, overlaps, problem, rules
-part proofs/optimal, proofs/tally
+part proofs/optimal, proofs/tally, proofs/unchanged
 
 // Says that the new group at this position must get this label, which can be an old or a new one.
 pub data Pin<Label: Owned> { label: Label, group: Int }
@@ -63,10 +63,24 @@ pub fn Labeling.regroup(
     }
   }
 
+  // If the groups are unchanged apart from their order, so is each member's label.
+  claim if succeeds {
+    every same: Labeling<Label, Member> {
+      if same.partition.groups == old groups and same.honors(pins) and same.agrees_with(self) {
+        result.labeling.agrees_with(self)
+      }
+    }
+  }
+
   claim if succeeds { are_the_moves(result.moves, self, result.labeling) }
   claim if succeeds {
     are_only_in(result.joined, result.labeling, self)
       and are_only_in(result.left, self, result.labeling)
+  }
+
+  claim if succeeds {
+    result.history.retired == @labels.filter(label => not result.labeling.labels.has(label))
+      and result.history.created == result.labeling.labels.filter(label => not @labels.has(label))
   }
 
   partition = partition_of<Label, Member>(groups)
@@ -81,6 +95,16 @@ pub fn Labeling.regroup(
   } by {
     same_groups_same_members(self, rival, labeling)
     overlaps_measure_kept(self, rival, weight_of, survivors, overlaps)
+  }
+
+  prove every same: Labeling<Label, Member> {
+    if same.partition.groups == labeling.partition.groups
+        and same.honors(pins)
+        and same.agrees_with(self) {
+      labeling.agrees_with(self)
+    }
+  } by {
+    best_agrees_if_any_does(self, same, labeling, survivors, overlaps)
   }
 
   Regrouping {

@@ -68,3 +68,8 @@ pub spec fn Labeling.is_kept_no_better_by(
   rival_weight < best_weight
     or (rival_weight == best_weight and @count_kept_by(rival) <= @count_kept_by(best))
 }
+
+// The two have the same members with the same labels, whatever the order of their groups.
+pub spec fn Labeling.agrees_with(self, other: Labeling<Label, Member>) -> Bool {
+  every member: Member { @label_of(member) == other.label_of(member) }
+}
