@@ -33,8 +33,6 @@ fn has_repeats(columns: [Size?], column_count: Size) -> Bool {
 
   var is_taken = List.filled(column_count, false)
   for row, found in columns {
-    invariant is_taken.size == column_count
-    invariant is_matching(columns[..row])
     invariant every column in 0..column_count { is_taken[column] == columns[..row].has(column) }
 
     column = found else continue

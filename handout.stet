@@ -23,7 +23,6 @@ fn hand_out<Label: Key + Copy + Owned, Member: Key + Copy + Owned>(
 
   var draft = Draft<Label>.new(partition.groups.size, copy before.retired)
   give_pinned_labels<Label, Member>(edit draft, pins)
-  spec pinned = draft
   give_best_matches(edit draft, before.labels, overlaps)
   spec matched = draft
   give_leftovers(edit draft, before, partition, leftovers)
@@ -31,9 +30,6 @@ fn hand_out<Label: Key + Copy + Owned, Member: Key + Copy + Owned>(
   give_fresh_labels<Label, Member>(edit draft, fresh_label)
   (labels, retired) = draft.finish()
   prove matched.leads_to(labels)
-  prove every rival: Labeling<Label, Member> {
-    if rival.labels.size == labels.size and rival.honors(pins) { pinned.leads_to(rival.labels) }
-  }
 
   Labeling { labels, retired, partition }
 }

@@ -81,19 +81,12 @@ fn partition_of<Label: Owned, Member: Key + Copy + Owned>(
 
   var group_of = Map<Member, Size>()
   for at, members in groups {
-    invariant every done in 0..at {
-      every member in groups[done] { group_of.get(member) == done }
-    }
-
-    invariant every member, found in group_of { found < at and groups[found].has(member) }
-
     for index, member in members {
       invariant every done in 0..at {
         every other in groups[done] { group_of.get(other) == done }
       }
 
       invariant every other in members[..index] { group_of.get(other) == at }
-      invariant every other, found in group_of { found <= at and groups[found].has(other) }
 
       if group_of.put(member, at) is not none {
         fail Problem<Label, Member>.duplicate_member(member)

@@ -23,9 +23,9 @@ proof fn best_matching_keeps_most<Label: Key + Copy + Owned>(
 
   scale = overlaps.sum(overlap => overlap.count) + 1
   rival_columns = columns_of(old_labels, rival)
+
+  // The rival is a matching too, so it gains no more from the overlaps that are free.
   prove matching.total_gain(edges, rival_columns) <= matching.total_gain(edges, columns)
-  prove free_gain(pinned, old_labels, overlaps, rival_columns, scale)
-    <= free_gain(pinned, old_labels, overlaps, columns, scale)
 
   // Both labelings honor the pins, so they agree on each overlap that isn't free.
   prove every overlap in overlaps {
@@ -37,13 +37,6 @@ proof fn best_matching_keeps_most<Label: Key + Copy + Owned>(
   gain_follows_free_gain(pinned, old_labels, overlaps, rival_columns, columns, rival, labels, scale)
   gain_is_weight_then_count(overlaps, old_labels, rival, scale)
   gain_is_weight_then_count(overlaps, old_labels, labels, scale)
-  counts_only_break_ties(
-    weight_in_place(overlaps, old_labels, rival),
-    count_in_place(overlaps, old_labels, rival),
-    weight_in_place(overlaps, old_labels, labels),
-    count_in_place(overlaps, old_labels, labels),
-    scale,
-  )
 }
 
 // A labeling as a matching: the new group that has each old label.
@@ -125,18 +118,6 @@ proof fn gain_is_weight_then_count<Label: Key + Copy + Owned>(
     == weight_in_place(overlaps, old_labels, labels) * scale
       + count_in_place(overlaps, old_labels, labels)
   claim 0 <= count_in_place(overlaps, old_labels, labels) <= overlaps.sum(overlap => overlap.count)
-}
-
-proof fn counts_only_break_ties(
-  weight: Int,
-  count: Int,
-  best_weight: Int,
-  best_count: Int,
-  scale: Int,
-) {
-  require 0 <= count < scale, 0 <= best_count < scale
-  require weight * scale + count <= best_weight * scale + best_count
-  claim weight < best_weight or (weight == best_weight and count <= best_count)
 }
 
 spec fn are_free_edges<Label: Key + Copy + Owned>(

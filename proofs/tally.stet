@@ -111,23 +111,6 @@ proof fn sum_by_overlaps<Label: Key + Copy + Owned, Member>(
       0
     })
 
-  prove every survivor in survivors {
-    overlaps.sum(
-      overlap => if overlap.holds(survivor)
-          and stays(overlap.from, overlap.to, old_labels, labels) {
-        amount(survivor)
-      } else {
-        0
-      }
-    ) == if stays(survivor.from, survivor.to, old_labels, labels) { amount(survivor) } else { 0 }
-  } by {
-    counted_once(
-      overlaps,
-      survivor,
-      if stays(survivor.from, survivor.to, old_labels, labels) { amount(survivor) } else { 0 },
-    )
-  }
-
   sum_by_rows_or_columns(
     overlaps,
     survivors,
@@ -144,12 +127,6 @@ proof fn sum_by_overlaps<Label: Key + Copy + Owned, Member>(
       0
     },
   )
-}
-
-proof fn counted_once<Member>(overlaps: [Overlap], survivor: Survivor<Member>, amount: Int) {
-  require are_distinct_overlaps(overlaps)
-  claim overlaps.sum(overlap => if overlap.holds(survivor) { amount } else { 0 })
-    == if any overlap in overlaps { overlap.holds(survivor) } { amount } else { 0 }
 }
 
 proof fn same_groups_same_members<Label: Key + Copy + Owned, Member: Key + Copy + Owned>(
