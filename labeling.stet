@@ -14,6 +14,8 @@ pub type Labeling<Label: Key + Copy + Owned, Member: Key + Copy + Owned> {
   claim are_distinct(@labels)
   claim every label in @labels { not @retired.has(label) }
 
+Labeling is Equal
+
 // Makes a first labeling, or restores one from its `groups()` and `retired.keys()`.
 pub fn Labeling.new(
   groups: [Group<Label, Member>],
@@ -73,6 +75,8 @@ type Partition<Member: Key + Copy + Owned> {
   }
 
   claim every member, at in @group_of { at < @groups.size and @groups[at].has(member) }
+
+Partition is Equal
 
 fn partition_of<Label: Owned, Member: Key + Copy + Owned>(
   take groups: List<List<Member>>,

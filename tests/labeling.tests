@@ -1,4 +1,5 @@
-import regroup { Labeling }
+import json { Json }
+import regroup { Group, Labeling, Problem }
 import ./helpers { team }
 
 test "a labeling finds each member's label" {
@@ -23,4 +24,19 @@ test "a member can only be listed once" {
 test "a label can't be shared or retired" {
   expect Labeling<Text, Int>.new([team("red", [1]), team("red", [2])]) fails :duplicate_label("red")
   expect Labeling<Text, Int>.new([team("red", [1])], ["red"]) fails :retired_label("red")
+}
+
+data Saved { groups: List<Group<Text, Int>>, retired: List<Text> }
+Saved is Json
+
+test "a labeling that's saved and restored is the same one" {
+  teams = Labeling<Text, Int>.new([team("red", [2, 1]), team("blue", [])], ["gray"])
+  text = json.encode(Saved { groups: teams.groups(), retired: teams.retired.keys() })
+  saved = json.decode<Saved>(text)
+  expect Labeling<Text, Int>.new(saved.groups, saved.retired) == teams
+  expect Labeling<Text, Int>.new(saved.groups) != teams
+}
+
+test "a problem says what's wrong" {
+  expect "{Problem<Text, Int>.duplicate_member(7)}" == "member 7 is listed twice"
 }
