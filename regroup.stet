@@ -55,6 +55,7 @@ pub fn Labeling.regroup(
     result.kept_weight == @weight_kept_by(result.labeling, weight_of)
   }
 
+  // No other labeling of these groups that honors the pins keeps more in place.
   claim if succeeds {
     every rival: Labeling<Label, Member> {
       if rival.partition.groups == old groups and rival.honors(pins) {
