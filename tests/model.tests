@@ -84,31 +84,33 @@ fn expect_right_moves(before: [Group<Text, Int>], result: Regrouping<Text, Int>,
   expect result.joined.sorted() == joined and result.left.sorted() == left
 }
 
+fn by_label(shares: [Share<Text>]) -> List<Share<Text>> { shares.sorted_by(share => share.label) }
+
 // The groups on one side that share members with two or more on the other.
 fn divided(
   groups: [Group<Text, Int>],
   others: [Group<Text, Int>],
   weights: [Int],
-) -> List<(Text, Set<Share<Text>>)> {
+) -> List<(Text, List<Share<Text>>)> {
   groups.filter_map(group => {
     shares = others.filter_map(other => {
       (weight, count) = kept_by(other.label, group.members, others, weights)
       if count > 0 { Share { label: other.label, member_count: count, weight } } else { none }
     })
 
-    if shares.size >= 2 { (group.label, Set.of(shares)) } else { none }
+    if shares.size >= 2 { (group.label, by_label(shares)) } else { none }
   })
 }
 
 fn expect_right_history(before: [Group<Text, Int>], result: Regrouping<Text, Int>, weights: [Int]) {
   after = result.labeling.groups()
   history = result.history
-  expect history.splits.map(split => (split.label, Set.of(split.into)))
+  expect history.splits.map(split => (split.label, by_label(split.into)))
     == divided(before, after, weights)
-  expect history.merges.map(merge => (merge.label, Set.of(merge.from)))
+  expect history.merges.map(merge => (merge.label, by_label(merge.from)))
     == divided(after, before, weights)
   for shares in history.splits.map(split => split.into) + history.merges.map(merge => merge.from) {
-    expect shares.map(share => -share.weight).is_sorted()
+    expect shares.map(share => (-share.weight, -share.member_count)).is_sorted()
   }
 
   old_labels = before.map(group => group.label)
