@@ -1,0 +1,121 @@
+// Regroups too many groups to try every labeling, so that the search has long chains to follow.
+import random { Rng }
+import regroup { Group, Labeling, Leftovers, Pin }
+
+const most_groups = 60
+
+// Where the members of an old group go.
+type Shape = scattered | to_neighbors | crowded
+
+type Weights = zero_or_one | small | nearly_equal | lopsided | largest
+
+data Member { from: Int, to: Int, weight: Int }
+
+fn random_members(
+  edit rng: Rng,
+  old_count: Int,
+  new_count: Int,
+  shape: Shape,
+  weights: Weights,
+) -> List<Member> {
+  count = old_count * (1 + rng.below(12))
+  List.filled_by(count, _ => {
+    from = rng.below(old_count)
+    to = match shape {
+      :scattered => rng.below(new_count)
+      :to_neighbors => (from + rng.below(3)) % new_count
+      :crowded => rng.below(1 + rng.below(new_count))
+    }
+
+    weight = match weights {
+      :zero_or_one => rng.below(2)
+      :small => rng.below(10)
+      :nearly_equal => 1_000_000 + rng.below(10)
+      :lopsided => 1 << rng.below(50)
+      :largest => Int.max_value() / count - rng.below(3)
+    }
+
+    Member { from, to, weight }
+  })
+}
+
+fn grouped(members: [Member], count: Size, group_of: fn(Member) -> Int) -> List<List<Int>> {
+  var groups = List.filled(count, List<Int>())
+  for id, member in members { groups[group_of(member)].push(id) }
+  groups
+}
+
+// `worth[a][b]` is what holder b would keep with the label of holder a. Every other labeling comes
+// from passing labels around rings of holders, so one is better only if some ring gains. This looks
+// for one by Bellman and Ford's method.
+fn has_gaining_ring(worth: [List<i128>], holders: [Int]) -> Bool {
+  var gains = List.filled(worth.size, i128(0))
+  for _ in 0..=holders.size {
+    var has_grown = false
+    for giver in holders {
+      for taker in holders {
+        gain = gains[giver] + worth[giver][taker] - worth[taker][taker]
+        if gain > gains[taker] {
+          gains[taker] = gain
+          has_grown = true
+        }
+      }
+    }
+
+    if not has_grown { return false }
+  }
+
+  true
+}
+
+test has_gaining_ring {
+  [[5, 4], [4, 0]], [0, 1]                     => true
+  [[8, 4], [4, 0]], [0, 1]                     => false
+  [[2, 3, 0], [0, 2, 3], [3, 0, 2]], [0, 1, 2] => true  // No swap of two labels would gain.
+  [[2, 3, 0], [0, 2, 3], [3, 0, 2]], [0, 1]    => false
+}
+
+// Each old group's label is its position.
+fn could_keep_more(members: [Member], after: Labeling<Int, Int>, pins: [Pin<Int>]) -> Bool {
+  // A holder with no members stands in for each label that retired.
+  held = after.labels + after.retired.keys()
+  var worth = List.filled(held.size, List.filled(held.size, i128(0)))
+  for member in members {
+    holder = held.find(member.from) else panic("an old label is either in use or retired")
+    worth[holder][member.to] += (i128(member.weight) << 32) + 1
+  }
+
+  holders = List.filled_by(held.size, at => at).filter(at => not pins.any(pin => pin.group == at))
+  has_gaining_ring(worth, holders)
+}
+
+test "many groups get labels that no exchange improves" (seed: u64, leftovers: Leftovers) {
+  var rng = random.new(seed)
+  for shape in Shape.all {
+    for weights in Weights.all {
+      old_count = 1 + rng.below(most_groups)
+      new_count = 1 + rng.below(most_groups)
+      members = random_members(edit rng, old_count, new_count, shape, weights)
+      old_groups = grouped(members, old_count, member => member.from)
+      before = Labeling<Int, Int>.new(List.filled_by(old_count, at => Group {
+        label: at,
+        members: old_groups[at],
+      }))
+
+      // Some of these labels are new.
+      var labels = List.filled_by(most_groups, at => at), pins = List<Pin<Int>>()
+      rng.shuffle(edit labels)
+      for group in 0..new_count {
+        if rng.chance(0.1) { pins.push(Pin { label: labels[group], group }) }
+      }
+
+      groups = grouped(members, new_count, member => member.to)
+      result = before.regroup(groups, id => members[id].weight, n => n, pins, leftovers)
+      expect not could_keep_more(members, result.labeling, pins)
+
+      kept = members.filter(member => result.labeling.labels[member.to] == member.from)
+      expect result.kept_weight == kept.sum(member => member.weight)
+      expect result.moves.size == members.size - kept.size
+    }
+  }
+}
