@@ -46,7 +46,7 @@ Bad input fails with a `Problem`, such as `:duplicate_member(7)` or `:out_of_lab
 **Start each regrouping from the last one's `labeling`,** since that's what remembers the retired labels. Between runs, save both `groups()` and `retired.keys()`, and restore them with `Labeling<Text, Int>.new(groups, retired)`, using your own types.
 
 ## Speed
-A million members in 100,000 groups take about 0.2 s when the new groups resemble the old ones. If the two are unrelated, that's about 1 s with equal weights, and several seconds with unequal ones. Ten million members in a million groups take about 4 s, or 35 s if unrelated. test/large.stet times several shapes.
+A million members in 100,000 groups take about 0.2 s when the new groups resemble the old ones. If the two are unrelated, that's about 1 s with equal weights, and 5 to 20 s with unequal ones. Ten million members in a million groups take about 4 s, or 35 s if unrelated. test/large.stet times several shapes.
 
 ## What's proved
 These hold whenever `regroup` returns a result. They're proved for Text labels and Int members, with any weights.

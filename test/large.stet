@@ -13,41 +13,70 @@ fn grouped(group_count: Size, group_of: fn(Int) -> Int) -> List<List<Int>> {
 fn timed(
   name: Str,
   before: Labeling<Int, Int>,
+  weights: [Int],
   take groups: List<List<Int>>,
 ) -> Regrouping<Int, Int> {
   start = Clock.monotonic()
-  result = before.regroup(groups, _ => 1, n => n)
-  Console.print("{name}: {result.moves.size} moves in {(Clock.monotonic() - start).ms()} ms")
-  if result.kept_weight + result.moves.size != member_count {
-    panic("a member neither stays nor moves")
+  result = before.regroup(groups, member => weights[member], n => n)
+  Console.print("  {name}: {result.moves.size} moves in {(Clock.monotonic() - start).ms()} ms")
+  if result.kept_weight + result.moves.sum(move => move.weight) != weights.sum() {
+    panic("some weight neither stays nor moves")
   }
 
   result
 }
 
+// When the groups shift by half, each half shares an old group with one neighbor and a new group
+// with the other. So any halves can stay, as long as no two are neighbors. This returns the most
+// weight that can, and the most members that have that weight.
+fn most_kept_by_halves(weights: [Int], size: Size) -> (Int, Int) {
+  var most = (0, 0), without_last = (0, 0)
+  for half in weights.chunks(size / 2) {
+    with_half = (without_last.0 + half.sum(), without_last.1 + half.size)
+    without_last = most
+    if with_half > most { most = with_half }
+  }
+
+  most
+}
+
+fn try_shapes(edit rng: random.Rng, group_count: Size, weights: [Int]) {
+  size = member_count / group_count
+  groups = grouped(group_count, member => member / size)
+  before = Labeling<Int, Int>.new([]).regroup(groups, _ => 1, n => n).labeling
+
+  reversed = timed("reversed", before, weights, groups.reversed())
+  if reversed.labeling.labels != before.labels.reversed() { panic("a label didn't stay") }
+
+  shifted = timed(
+    "shifted by half",
+    before,
+    weights,
+    grouped(group_count + 1, member => (member + size / 2) / size),
+  )
+  if (shifted.kept_weight, member_count - shifted.moves.size)
+      != most_kept_by_halves(weights, size) {
+    panic("the best halves should stay")
+  }
+
+  drifted = timed("a tenth drifted", before, weights, grouped(group_count, member => {
+    if member % 10 == 0 { rng.below(group_count) } else { member / size }
+  }))
+
+  if drifted.labeling.labels != before.labels { panic("a label followed a stray member") }
+  _ = timed("unrelated", before, weights, grouped(group_count, _ => rng.below(group_count)))
+}
+
 fn main() {
   var rng = random.new(1)
-  for group_count in [1_000, 100_000] {
-    size = member_count / group_count
-    groups = grouped(group_count, member => member / size)
-    before = Labeling<Int, Int>.new([]).regroup(groups, _ => 1, n => n).labeling
-    Console.print("{group_count} groups")
+  heaviest = Int.max_value() / member_count
 
-    reversed = timed("reversed", before, groups.reversed())
-    if reversed.labeling.labels != before.labels.reversed() { panic("a label didn't stay") }
-
-    shifted = timed(
-      "shifted by half",
-      before,
-      grouped(group_count + 1, member => (member + size / 2) / size),
-    )
-    if shifted.moves.size != member_count / 2 { panic("each group should keep half") }
-
-    drifted = timed("a tenth drifted", before, grouped(group_count, member => {
-      if member % 10 == 0 { rng.below(group_count) } else { member / size }
-    }))
-
-    if drifted.labeling.labels != before.labels { panic("a label followed a stray member") }
-    _ = timed("unrelated", before, grouped(group_count, _ => rng.below(group_count)))
+  // Any nine members outweigh one, so a group that loses a tenth of them has to keep its label.
+  for (least, most) in [(1, 1), (200, 1_000), (heaviest / 2, heaviest)] {
+    weights = List.filled_by(member_count, _ => least + rng.below(most - least + 1))
+    for group_count in [1_000, 100_000] {
+      Console.print("{group_count} groups, with weights from {least} to {most}")
+      try_shapes(edit rng, group_count, weights)
+    }
   }
 }
