@@ -16,6 +16,12 @@ fn moves_of<Label: Key + Copy + Owned, Member: Key + Copy + Owned>(
     before.label_of(move.member) == move.from and after.label_of(move.member) == move.to
   }
 
+  claim every move in result {
+    any survivor in survivors {
+      survivor.member == move.member and survivor.weight == move.weight
+    }
+  }
+
   var moves = List<Move<Label, Member>>()
   for at, survivor in survivors {
     invariant moves.map(move => move.member) == survivors[..at]
@@ -36,9 +42,12 @@ fn moves_of<Label: Key + Copy + Owned, Member: Key + Copy + Owned>(
 }
 
 fn Partition.members_not_in(self, other: Partition<Member>) -> List<Member> {
+  claim result == @group_of.keys().filter(member => not other.group_of.has(member))
   claim every member: Member {
     result.has(member) == (@group_of.has(member) and not other.group_of.has(member))
   }
+
+  claim are_distinct(result)
 
   var members = List<Member>()
   for member, _ in @group_of {

@@ -75,6 +75,10 @@ pub fn Labeling.regroup(
 
   claim if succeeds { are_the_moves(result.moves, self, result.labeling) }
   claim if succeeds {
+    every move in result.moves { move.weight == weight_of(move.member) }
+  }
+
+  claim if succeeds {
     are_only_in(result.joined, result.labeling, self)
       and are_only_in(result.left, self, result.labeling)
   }

@@ -26,12 +26,13 @@ pub spec fn are_the_moves<Label: Key + Copy + Owned, Member: Key + Copy + Owned>
     }
 }
 
+// Each member that's in one but not the other is listed once, and nobody else is.
 pub spec fn are_only_in<Label: Key + Copy + Owned, Member: Key + Copy + Owned>(
   members: [Member],
   one: Labeling<Label, Member>,
   other: Labeling<Label, Member>,
 ) -> Bool {
-  every member: Member {
+  are_distinct(members) and every member: Member {
     members.has(member) == (one.label_of(member) is not none and other.label_of(member) is none)
   }
 }
