@@ -26,6 +26,9 @@ pub fn Draft.is_free(self, label: Label) -> Bool {
 }
 
 pub fn Draft.open_groups(self) -> List<Size> {
+  claim every group in result { group < @labels.size and @labels[group] is none }
+  claim every group, found in @labels { found is not none or result.has(group) }
+
   List.filled_by(@labels.size, group => Size(group)).filter(group => @is_open(group))
 }
 
@@ -79,3 +82,16 @@ pub spec fn Draft.leads_to(self, labels: [Label]) -> Bool {
     and are_distinct(labels)
     and every group, found in @labels { found is none or found == labels[group] }
 }
+
+// Whether each label that was given since an earlier draft is one of these.
+pub spec fn Draft.only_adds(self, earlier: Draft<Label>, labels: [Label]) -> Bool {
+  @extends(earlier) and every group, found in @labels {
+    found == earlier.labels[group] or (found is some(label) and labels.has(label))
+  }
+}
+
+pub spec fn Draft.is_full(self) -> Bool {
+  every found in @labels { found is not none }
+}
+
+pub spec fn Draft.has_used(self, label: Label) -> Bool { @labels.has(label) or @retired.has(label) }

@@ -11,6 +11,7 @@ fn hand_out<Label: Key + Copy + Owned, Member: Key + Copy + Owned>(
 ) -> Labeling<Label, Member> fails Problem<Label, Member> {
   proved require are_distinct_overlaps(overlaps),
     are_between(overlaps, before.labels.size, partition.groups.size)
+  proved require are_the_overlaps(overlaps, before.partition, partition)
   claim if succeeds { identical(result.partition, old partition) }
   claim if succeeds { result.honors(pins) and result.retires_unused(before) }
   claim if succeeds {
@@ -21,11 +22,28 @@ fn hand_out<Label: Key + Copy + Owned, Member: Key + Copy + Owned>(
     }
   }
 
+  claim every same: Labeling<Label, Member> {
+    if same.partition.groups == partition.groups and same.honors(pins) and same.reorders(before) {
+      succeeds and result.reorders(before)
+    }
+  }
+
   var draft = Draft<Label>.new(partition.groups.size, copy before.retired)
   give_pinned_labels<Label, Member>(edit draft, pins)
+  spec pinned = draft
   give_best_matches(edit draft, before.labels, overlaps)
   spec matched = draft
   give_leftovers(edit draft, before, partition, leftovers)
+  prove every same: Labeling<Label, Member> {
+    if same.partition.groups == partition.groups and same.honors(pins) and same.reorders(before) {
+      restores(draft.labels, before, partition)
+    }
+  } by {
+    reordering_keeps_overlaps(before, same, partition, overlaps)
+    prove pinned.leads_to(same.labels)
+    draft_restores(draft, before, partition, overlaps)
+  }
+
   draft.retire_unused(before.labels)
   give_fresh_labels<Label, Member>(edit draft, fresh_label)
   (labels, retired) = draft.finish()
@@ -48,6 +66,14 @@ fn give_pinned_labels<Label: Key + Copy + Owned, Member: Owned>(
       or any pin in pins { pin.group == group and found == pin.label }
   }
 
+  claim every labels: List<Label> {
+    if (old draft).leads_to(labels) and every pin in pins {
+      labels.get(pin.group) == pin.label and not draft.retired.has(pin.label)
+    } {
+      succeeds
+    }
+  }
+
   for pin in pins {
     if not 0 <= pin.group < draft.labels.size { fail :no_such_group(pin.group) }
     if draft.retired.has(pin.label) { fail :retired_label(pin.label) }
@@ -68,7 +94,7 @@ fn give_best_matches<Label: Key + Copy + Owned>(
     are_between(overlaps, old_labels.size, draft.labels.size)
   proved require are_distinct(old_labels),
     every label in old_labels { not draft.retired.has(label) }
-  claim draft.extends(old draft)
+  claim draft.only_adds(old draft, old_labels)
   claim every rival: List<Label> {
     every labels: List<Label> {
       if (old draft).leads_to(rival) and draft.leads_to(labels) {
@@ -77,11 +103,17 @@ fn give_best_matches<Label: Key + Copy + Owned>(
     }
   }
 
+  claim every same: List<Label> {
+    if (old draft).leads_to(same) and all_stay(overlaps, old_labels, same) {
+      every overlap in overlaps { draft.labels[overlap.to] == old_labels[overlap.from] }
+    }
+  }
+
   spec pinned = draft
   edges = free_edges(draft, old_labels, overlaps)
   columns = matching.best_matching(old_labels.size, draft.labels.size, edges)
   for from, found in columns {
-    invariant draft.extends(pinned)
+    invariant draft.only_adds(pinned, old_labels)
     invariant every done in 0..from {
       if columns[done] is some(to) {
         to < draft.labels.size and draft.labels[to] == old_labels[done]
@@ -99,6 +131,14 @@ fn give_best_matches<Label: Key + Copy + Owned>(
     }
   } by {
     best_matching_keeps_most(pinned, old_labels, overlaps, edges, columns, rival, labels)
+  }
+
+  prove every same: List<Label> {
+    if pinned.leads_to(same) and all_stay(overlaps, old_labels, same) {
+      every overlap in overlaps { draft.labels[overlap.to] == old_labels[overlap.from] }
+    }
+  } by {
+    best_matching_keeps_all(pinned, old_labels, overlaps, edges, columns, same)
   }
 }
 
@@ -147,19 +187,27 @@ fn give_leftovers<Label: Key + Copy + Owned, Member: Key + Copy + Owned>(
   after: Partition<Member>,
   leftovers: Leftovers,
 ) {
-  claim draft.extends(old draft)
+  proved require draft.labels.size == after.groups.size
+  claim draft.only_adds(old draft, before.labels) and has_paired_empty_groups(draft, before, after)
 
   // An empty group overlaps nothing, but one that's still there has to keep its label.
   var labels_of_empty = List<Label>()
   for from, label in before.labels {
+    invariant every each in labels_of_empty { before.labels.has(each) }
+    invariant every done in 0..from {
+      if before.partition.groups[done].is_empty() { labels_of_empty.has(before.labels[done]) }
+    }
+
     if before.partition.groups[from].is_empty() { labels_of_empty.push(label) }
   }
 
-  give_in_order(
-    edit draft,
-    labels_of_empty,
-    draft.open_groups().filter(to => after.groups[to].is_empty()),
-  )
+  empty_groups = draft.open_groups().filter(to => after.groups[to].is_empty())
+  prove every to, members in after.groups {
+    if members.is_empty() and draft.labels[to] is none { empty_groups.has(to) }
+  }
+
+  give_in_order(edit draft, labels_of_empty, empty_groups)
+  prove has_paired_empty_groups(draft, before, after)
   if leftovers is :reassign {
     give_in_order(edit draft, before.labels, draft.open_groups())
   }
@@ -171,10 +219,16 @@ fn give_in_order<Label: Key + Copy + Owned>(
   labels: [Label],
   open_groups: [Size],
 ) {
-  claim draft.extends(old draft)
+  claim draft.only_adds(old draft, labels)
+  claim (every label in labels { draft.has_used(label) })
+    or every group in open_groups { draft.labels.get(group) is some(some(_)) }
 
   var next = 0
-  for label in labels {
+  for at, label in labels {
+    invariant draft.only_adds(old draft, labels)
+    invariant next == open_groups.size or every done in labels[..at] { draft.has_used(done) }
+    invariant every group in open_groups[..next] { draft.labels.get(group) is some(some(_)) }
+
     if next < open_groups.size and draft.is_free(label) {
       draft.give(open_groups[next], label)
       next += 1
@@ -187,6 +241,7 @@ fn give_fresh_labels<Label: Key + Copy + Owned, Member: Owned>(
   fresh_label: fn(Int) -> Label?,
 ) fails Problem<Label, Member> {
   claim draft.extends(old draft)
+  claim if (old draft).is_full() { succeeds }
 
   var offered = Set<Label>()
   for group in draft.open_groups() {

@@ -20,32 +20,45 @@ pub data Merge<Label: Owned> { label: Label, from: List<Share<Label>> }
 // The members that went to, or came from, the group with this label.
 pub data Share<Label: Owned> { label: Label, member_count: Int, weight: Int }
 
+// A split is an old group's view of its overlaps, and a merge is a new group's.
+type Side = old_groups | new_groups
+
+fn Overlap.group_on(self, side: Side) -> Size {
+  if side is :old_groups { @from } else { @to }
+}
+
+fn Overlap.group_across(self, side: Side) -> Size {
+  if side is :old_groups { @to } else { @from }
+}
+
 fn history_of<Label: Key + Copy + Owned>(
   overlaps: [Overlap],
   old_labels: [Label],
   new_labels: [Label],
 ) -> History<Label> {
+  proved require are_distinct(old_labels), are_distinct(new_labels)
+  proved require are_distinct_overlaps(overlaps),
+    are_between(overlaps, old_labels.size, new_labels.size)
+  claim lists_divided(result.split_shares(), overlaps, :old_groups, old_labels, new_labels)
+  claim lists_divided(result.merge_shares(), overlaps, :new_groups, new_labels, old_labels)
   claim result.retired == old_labels.filter(label => not new_labels.has(label))
   claim result.created == new_labels.filter(label => not old_labels.has(label))
 
-  var outgoing = List.filled(old_labels.size, List<Share<Label>>())
-  var incoming = List.filled(new_labels.size, List<Share<Label>>())
-  for overlap in overlaps {
-    outgoing[overlap.from].push(overlap.share(new_labels[overlap.to]))
-    incoming[overlap.to].push(overlap.share(old_labels[overlap.from]))
-  }
-
   var splits = List<Split<Label>>(), merges = List<Merge<Label>>()
-  for from, shares in take outgoing {
-    if shares.size > 1 {
-      splits.push(Split { label: old_labels[from], into: heaviest_first(shares) })
-    }
+  old_divided = divided_groups(overlaps, :old_groups, old_labels, new_labels)
+  spec split_shares = old_divided
+  for at, (label, into) in take old_divided {
+    invariant splits.map(split => (split.label, split.into)) == split_shares[..at]
+
+    splits.push(Split { label, into })
   }
 
-  for to, shares in take incoming {
-    if shares.size > 1 {
-      merges.push(Merge { label: new_labels[to], from: heaviest_first(shares) })
-    }
+  new_divided = divided_groups(overlaps, :new_groups, new_labels, old_labels)
+  spec merge_shares = new_divided
+  for at, (label, from) in take new_divided {
+    invariant merges.map(merge => (merge.label, merge.from)) == merge_shares[..at]
+
+    merges.push(Merge { label, from })
   }
 
   History {
@@ -56,11 +69,56 @@ fn history_of<Label: Key + Copy + Owned>(
   }
 }
 
+// Returns the label and the shares of each group on this side that overlaps two or more others.
+fn divided_groups<Label: Key + Copy + Owned>(
+  overlaps: [Overlap],
+  side: Side,
+  labels: [Label],
+  labels_across: [Label],
+) -> List<(Label, List<Share<Label>>)> {
+  proved require are_distinct(labels), are_distinct(labels_across), are_distinct_overlaps(overlaps)
+  proved require every overlap in overlaps {
+    overlap.group_on(side) < labels.size and overlap.group_across(side) < labels_across.size
+  }
+
+  claim lists_divided(result, overlaps, side, labels, labels_across)
+
+  var shares_of = List.filled(labels.size, List<Share<Label>>())
+  for at, overlap in overlaps {
+    invariant every group, shares in shares_of {
+      lists_overlaps(shares, overlaps[..at], side, group, labels_across)
+    }
+
+    shares_of[overlap.group_on(side)].push(overlap.share(labels_across[overlap.group_across(side)]))
+  }
+
+  spec unsorted = shares_of
+  var divided = List<(Label, List<Share<Label>>)>()
+  for group, shares in take shares_of {
+    invariant divided.all_distinct(each => each.0)
+    invariant every each in divided {
+      each.1.size > 1 and is_heaviest_first(each.1) and any done in 0..group {
+        each.0 == labels[done] and lists_overlaps(each.1, overlaps, side, done, labels_across)
+      }
+    }
+
+    invariant every done in 0..group {
+      unsorted[done].size <= 1 or any each in divided { each.0 == labels[done] }
+    }
+
+    if shares.size > 1 { divided.push((labels[group], heaviest_first(shares))) }
+  }
+
+  divided
+}
+
 fn Overlap.share<Label: Owned>(self, take label: Label) -> Share<Label> {
   Share { label, member_count: @count, weight: @weight }
 }
 
 fn heaviest_first<Label: Owned>(take shares: List<Share<Label>>) -> List<Share<Label>> {
+  claim is_permutation(result, old shares) and is_heaviest_first(result)
+
   shares.sort_by(share => (-share.weight, -share.member_count))
   shares
 }

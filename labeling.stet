@@ -80,7 +80,8 @@ Partition is Equal
 
 fn partition_of<Label: Owned, Member: Key + Copy + Owned>(
   take groups: List<List<Member>>,
-) -> Partition<Member> {
+) -> Partition<Member> fails Problem<Label, Member> {
+  claim never fails :out_of_labels
   claim if succeeds { result.groups == old groups }
 
   var group_of = Map<Member, Size>()

@@ -15,6 +15,7 @@ fn survivors_of<Label: Owned, Member: Key + Copy + Owned>(
   weight_of: pure fn(Member) -> Int,
 ) -> List<Survivor<Member>> fails Problem<Label, Member> {
   from before
+  claim never fails :out_of_labels
   claim if succeeds {
     are_survivors(result, before.group_of.keys(), before, after, weight_of)
   }
@@ -86,6 +87,24 @@ fn overlaps_of<Member>(survivors: [Survivor<Member>]) -> List<Overlap> {
 
 spec fn are_distinct_overlaps(overlaps: [Overlap]) -> Bool {
   overlaps.all_distinct(overlap => (overlap.from, overlap.to))
+}
+
+// There's an overlap for two groups just when they share a member.
+spec fn are_the_overlaps<Member: Key + Copy + Owned>(
+  overlaps: [Overlap],
+  before: Partition<Member>,
+  after: Partition<Member>,
+) -> Bool {
+  (every overlap in overlaps {
+    overlap.count > 0 and any member, from in before.group_of {
+      from == overlap.from and after.group_of.get(member) == overlap.to
+    }
+  })
+    and every member, from in before.group_of {
+      if after.group_of.get(member) is some(to) {
+        any overlap in overlaps { overlap.from == from and overlap.to == to }
+      }
+    }
 }
 
 spec fn are_totals<Member>(overlaps: [Overlap], survivors: [Survivor<Member>]) -> Bool {

@@ -7,7 +7,7 @@ import ./draft { Draft, are_distinct }
 import ./matching { Edge }
 
 part handout, history, labeling, moves, overlaps, problem, rules
-part proofs/optimal, proofs/tally, proofs/unchanged
+part proofs/optimal, proofs/shares, proofs/tally, proofs/unchanged
 
 // Says that the new group at this position must get this label, which can be an old or a new one.
 pub data Pin<Label: Owned> { label: Label, group: Int }
@@ -64,7 +64,16 @@ pub fn Labeling.regroup(
     }
   }
 
-  // If the groups are unchanged apart from their order, so is each member's label.
+  // If the groups are unchanged apart from their order, every label stays and no fresh one is
+  // needed.
+  claim every same: Labeling<Label, Member> {
+    if same.partition.groups == old groups and same.honors(pins) and same.reorders(self) {
+      not fails :out_of_labels
+        and if succeeds { result.labeling.reorders(self) and result.moves.is_empty() }
+    }
+  }
+
+  // Nor does any member's label change if empty groups have come or gone as well.
   claim if succeeds {
     every same: Labeling<Label, Member> {
       if same.partition.groups == old groups and same.honors(pins) and same.agrees_with(self) {
@@ -81,6 +90,10 @@ pub fn Labeling.regroup(
   claim if succeeds {
     are_only_in(result.joined, result.labeling, self)
       and are_only_in(result.left, self, result.labeling)
+  }
+
+  claim if succeeds {
+    result.history.has_the_splits_and_merges(self, result.labeling, weight_of)
   }
 
   claim if succeeds {
@@ -112,12 +125,17 @@ pub fn Labeling.regroup(
     best_agrees_if_any_does(self, same, labeling, survivors, overlaps)
   }
 
+  moves = moves_of(survivors, self, labeling)
+  prove if labeling.agrees_with(self) { moves.is_empty() }
+  history = history_of(overlaps, @labels, labeling.labels)
+  proof history_is_exact(history, self, labeling, weight_of, survivors, overlaps)
+
   Regrouping {
     kept_weight: kept_weight_of(overlaps, @labels, labeling.labels),
-    moves: moves_of(survivors, self, labeling),
+    moves,
     joined: labeling.partition.members_not_in(@partition),
     left: @partition.members_not_in(labeling.partition),
-    history: history_of(overlaps, @labels, labeling.labels),
+    history,
     labeling,
   }
 }

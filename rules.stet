@@ -74,3 +74,112 @@ pub spec fn Labeling.is_kept_no_better_by(
 pub spec fn Labeling.agrees_with(self, other: Labeling<Label, Member>) -> Bool {
   every member: Member { @label_of(member) == other.label_of(member) }
 }
+
+// The two have the same labels, each with the same members, even where that's none.
+pub spec fn Labeling.reorders(self, other: Labeling<Label, Member>) -> Bool {
+  @agrees_with(other) and every label: Label { @labels.has(label) == other.labels.has(label) }
+}
+
+// A merge is a split that's seen from the new groups.
+pub spec fn History.has_the_splits_and_merges<Label: Key + Copy + Owned, Member: Key + Copy + Owned>(
+  self,
+  before: Labeling<Label, Member>,
+  after: Labeling<Label, Member>,
+  weight_of: pure fn(Member) -> Int,
+) -> Bool {
+  members = before.members_also_in(after)
+  are_the_divided(@split_shares(), members, before, after, weight_of)
+    and are_the_divided(@merge_shares(), members, after, before, weight_of)
+}
+
+pub spec fn History.split_shares(self) -> List<(Label, List<Share<Label>>)> {
+  @splits.map(split => (split.label, split.into))
+}
+
+pub spec fn History.merge_shares(self) -> List<(Label, List<Share<Label>>)> {
+  @merges.map(merge => (merge.label, merge.from))
+}
+
+// These are the groups of one labeling whose members are in several groups of the other. Each is
+// listed once, with all its shares.
+pub spec fn are_the_divided<Label: Key + Copy + Owned, Member: Key + Copy + Owned>(
+  divided: [(Label, List<Share<Label>>)],
+  members: [Member],
+  one: Labeling<Label, Member>,
+  other: Labeling<Label, Member>,
+  weight_of: pure fn(Member) -> Int,
+) -> Bool {
+  divided.all_distinct(each => each.0)
+    and (every each in divided {
+      each.1.size > 1 and are_the_shares(each.1, members, one, each.0, other, weight_of)
+    })
+    and every a in members {
+      every b in members {
+        if one.label_of(a) == one.label_of(b) and other.label_of(a) != other.label_of(b) {
+          any each in divided { one.label_of(a) == each.0 }
+        }
+      }
+    }
+}
+
+// Each of a group's members is in exactly one share, and each share has its true size and weight.
+pub spec fn are_the_shares<Label: Key + Copy + Owned, Member: Key + Copy + Owned>(
+  shares: [Share<Label>],
+  members: [Member],
+  one: Labeling<Label, Member>,
+  label: Label,
+  other: Labeling<Label, Member>,
+  weight_of: pure fn(Member) -> Int,
+) -> Bool {
+  shares.all_distinct(share => share.label)
+    and is_heaviest_first(shares)
+    and (every share in shares {
+      share.member_count > 0
+        and share.member_count == count_shared(members, one, label, other, share.label)
+        and share.weight == weight_shared(members, one, label, other, share.label, weight_of)
+    })
+    and every member in members {
+      if one.label_of(member) == label {
+        any share in shares { other.label_of(member) == share.label }
+      }
+    }
+}
+
+pub spec fn is_heaviest_first<Label: Owned>(shares: [Share<Label>]) -> Bool {
+  every at in 1..shares.size { shares[at - 1].weight >= shares[at].weight }
+}
+
+pub spec fn count_shared<Label: Key + Copy + Owned, Member: Key + Copy + Owned>(
+  members: [Member],
+  one: Labeling<Label, Member>,
+  label: Label,
+  other: Labeling<Label, Member>,
+  other_label: Label,
+) -> Int {
+  members.sum(member => if is_shared(member, one, label, other, other_label) { 1 } else { 0 })
+}
+
+pub spec fn weight_shared<Label: Key + Copy + Owned, Member: Key + Copy + Owned>(
+  members: [Member],
+  one: Labeling<Label, Member>,
+  label: Label,
+  other: Labeling<Label, Member>,
+  other_label: Label,
+  weight_of: pure fn(Member) -> Int,
+) -> Int {
+  members.sum(member => if is_shared(member, one, label, other, other_label) {
+    weight_of(member)
+  } else {
+    0
+  })
+}
+
+pub spec fn is_shared<Label: Key + Copy + Owned, Member: Key + Copy + Owned>(
+  member: Member,
+  one: Labeling<Label, Member>,
+  label: Label,
+  other: Labeling<Label, Member>,
+  other_label: Label,
+) -> Bool {
+  one.label_of(member) == label and other.label_of(member) == other_label
+}
