@@ -42,7 +42,7 @@ pub fn Draft.give(edit self, group: Size, label: Label) {
 
 // Retires each of these labels that no group has.
 pub fn Draft.retire_unused(edit self, labels: [Label]) {
-  claim @labels == old @labels
+  claim @labels == old @labels and @retired.size <= old @retired.size + labels.size
   claim every label: Label {
     @retired.has(label)
       == ((old @retired).has(label) or (labels.has(label) and not @labels.has(label)))
@@ -95,3 +95,14 @@ pub spec fn Draft.is_full(self) -> Bool {
 }
 
 pub spec fn Draft.has_used(self, label: Label) -> Bool { @labels.has(label) or @retired.has(label) }
+
+pub proof fn few_labels_are_used<Label: Key + Copy + Owned>(draft: Draft<Label>, labels: [Label]) {
+  require not draft.is_full(), are_distinct(labels), every label in labels { draft.has_used(label) }
+  claim labels.size < draft.labels.size + draft.retired.size
+
+  pigeonhole(
+    labels.map(label => some(label)) + [none],
+    found => found,
+    draft.labels + draft.retired.keys().map(label => some(label)),
+  )
+}

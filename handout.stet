@@ -12,6 +12,23 @@ fn hand_out<Label: Key + Copy + Owned, Member: Key + Copy + Owned>(
   proved require are_distinct_overlaps(overlaps),
     are_between(overlaps, before.labels.size, partition.groups.size)
   proved require are_the_overlaps(overlaps, before.partition, partition)
+  claim if fails problem {
+    problem is :out_of_labels | :repeated_fresh_label(_)
+      or problem.is_true_of_pins(pins, partition.groups.size, before.retired)
+  }
+
+  claim if fails :out_of_labels {
+    any n in 0..partition.groups.size + before.labels.size + before.retired.size {
+      fresh_label(n) is none
+    }
+  }
+
+  claim if fails :repeated_fresh_label(label) {
+    any n: Size {
+      fresh_label(n) == label and any earlier in 0..n { fresh_label(earlier) == label }
+    }
+  }
+
   claim if succeeds { identical(result.partition, old partition) }
   claim if succeeds { result.honors(pins) and result.retires_unused(before) }
   claim if succeeds {
@@ -56,7 +73,12 @@ fn give_pinned_labels<Label: Key + Copy + Owned, Member: Owned>(
   edit draft: Draft<Label>,
   pins: [Pin<Label>],
 ) fails Problem<Label, Member> {
+  proved require every found in draft.labels { found is none }
   claim draft.extends(old draft)
+  claim if fails problem {
+    problem.is_true_of_pins(pins, draft.labels.size, draft.retired)
+  }
+
   claim if succeeds {
     every pin in pins { draft.labels.get(pin.group) == some(some(pin.label)) }
   }
@@ -242,10 +264,27 @@ fn give_fresh_labels<Label: Key + Copy + Owned, Member: Owned>(
 ) fails Problem<Label, Member> {
   claim draft.extends(old draft)
   claim if (old draft).is_full() { succeeds }
+  claim if fails problem { problem is :out_of_labels | :repeated_fresh_label(_) }
+  claim if fails :out_of_labels {
+    any n in 0..draft.labels.size + draft.retired.size { fresh_label(n) is none }
+  }
+
+  claim if fails :repeated_fresh_label(label) {
+    any n: Size {
+      fresh_label(n) == label and any earlier in 0..n { fresh_label(earlier) == label }
+    }
+  }
 
   var offered = Set<Label>()
   for group in draft.open_groups() {
+    invariant every n, label in offered.keys() { fresh_label(n) == label and draft.has_used(label) }
+
     while draft.is_open(group) {
+      invariant every n, label in offered.keys() {
+        fresh_label(n) == label and draft.has_used(label)
+      }
+
+      proof few_labels_are_used(draft, offered.keys())
       label = fresh_label(offered.size) else fail :out_of_labels
 
       // A function that repeats itself could keep this loop going forever.

@@ -81,12 +81,27 @@ Partition is Equal
 fn partition_of<Label: Owned, Member: Key + Copy + Owned>(
   take groups: List<List<Member>>,
 ) -> Partition<Member> fails Problem<Label, Member> {
-  claim never fails :out_of_labels
+  claim if fails problem {
+    problem is :duplicate_member(member) and is_listed_twice(member, old groups)
+  }
+
+  claim if succeeds {
+    every member: Member { not is_listed_twice(member, old groups) }
+  }
+
   claim if succeeds { result.groups == old groups }
 
   var group_of = Map<Member, Size>()
   for at, members in groups {
+    invariant every done in 0..at { are_distinct(groups[done]) }
+    invariant every other, done in group_of { done < at and groups[done].has(other) }
+
     for index, member in members {
+      invariant are_distinct(members[..index])
+      invariant every other, done in group_of {
+        (done < at and groups[done].has(other)) or (done == at and members[..index].has(other))
+      }
+
       invariant every done in 0..at {
         every other in groups[done] { group_of.get(other) == done }
       }

@@ -15,7 +15,18 @@ fn survivors_of<Label: Owned, Member: Key + Copy + Owned>(
   weight_of: pure fn(Member) -> Int,
 ) -> List<Survivor<Member>> fails Problem<Label, Member> {
   from before
-  claim never fails :out_of_labels
+  spec members = before.group_of.keys().filter(member => after.group_of.has(member))
+
+  claim if fails problem {
+    match problem {
+      :negative_weight(member) => members.has(member) and weight_of(member) < 0
+      :too_heavy => are_too_heavy(members, weight_of)
+      else => false
+    }
+  }
+
+  claim if succeeds { result.sum(survivor => survivor.weight) <= Int.max_value() }
+  claim if succeeds { members.sum(member => weight_of(member)) <= Int.max_value() }
   claim if succeeds {
     are_survivors(result, before.group_of.keys(), before, after, weight_of)
   }
@@ -23,16 +34,31 @@ fn survivors_of<Label: Owned, Member: Key + Copy + Owned>(
   var survivors = List<Survivor<Member>>(), total = 0
   for at in 0..before.group_of.size {
     invariant are_survivors(survivors, before.group_of.keys()[..at], before, after, weight_of)
+    invariant total == survivors.sum(survivor => survivor.weight)
+    invariant total == survivors.map(survivor => survivor.member).sum(member => weight_of(member))
 
     member = before.group_of.key_at(at)
     from = before.group_of.value_at(at)
     to = after.group_of.get(member) else continue
     weight = weigh(member, weight_of)
+    prove survivors.size < members.size
+        and members[..survivors.size + 1]
+          == survivors.map(survivor => survivor.member) + [member] by {
+      filter_join(
+        before.group_of.keys()[..at + 1],
+        before.group_of.keys()[at + 1..],
+        each => after.group_of.has(each),
+      )
+    }
+
+    prove members[..survivors.size + 1].sum(each => weight_of(each)) == total + weight
     if weight < 0 { fail :negative_weight(member) }
     total = total.checked_add(weight) else fail :too_heavy
     survivors.push(Survivor { member, from, to, weight })
   }
 
+  prove survivors.map(survivor => survivor.member) == members
+  prove members.sum(member => weight_of(member)) == total
   survivors
 }
 

@@ -3,10 +3,10 @@
 
 pub module
 
-import ./draft { Draft, are_distinct }
+import ./draft { Draft, are_distinct, few_labels_are_used }
 import ./matching { Edge }
 
-part handout, history, labeling, moves, overlaps, problem, rules
+part handout, history, labeling, moves, overlaps, problem, refusals, rules
 part proofs/optimal, proofs/shares, proofs/tally, proofs/unchanged
 
 // Says that the new group at this position must get this label, which can be an old or a new one.
@@ -46,6 +46,25 @@ pub fn Labeling.regroup(
   pins: [Pin<Label>] = [],
   leftovers: Leftovers = :retire,
 ) -> Regrouping<Label, Member> fails Problem<Label, Member> {
+  // Input is only refused for a fault that it has.
+  claim if fails problem { problem.is_true_of(self, old groups, weight_of, pins) }
+  claim if fails :out_of_labels {
+    any n in 0..old groups.size + @labels.size + @retired.size { fresh_label(n) is none }
+  }
+
+  claim if fails :repeated_fresh_label(label) {
+    any n: Size {
+      fresh_label(n) == label and any earlier in 0..n { fresh_label(earlier) == label }
+    }
+  }
+
+  // Bad groups and weights are never accepted. Nor are bad pins, since they can't be honored.
+  claim if succeeds {
+    (every member: Member { not is_listed_twice(member, old groups) })
+      and (every member in @members_among(old groups) { weight_of(member) >= 0 })
+      and @members_among(old groups).sum(member => weight_of(member)) <= Int.max_value()
+  }
+
   claim if succeeds { result.labeling.partition.groups == old groups }
   claim if succeeds {
     result.labeling.honors(pins) and result.labeling.retires_unused(self)
@@ -102,6 +121,7 @@ pub fn Labeling.regroup(
   }
 
   partition = partition_of<Label, Member>(groups)
+  proof members_among_partition(self, partition)
   survivors = survivors_of<Label, Member>(@partition, partition, weight_of)
   overlaps = overlaps_of(survivors)
   labeling = hand_out(self, partition, overlaps, fresh_label, pins, leftovers)

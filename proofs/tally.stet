@@ -141,3 +141,17 @@ proof fn same_groups_same_members<Label: Key + Copy + Owned, Member: Key + Copy 
 
   claim before.members_also_in(one) == before.members_also_in(other)
 }
+
+proof fn members_among_partition<Label: Key + Copy + Owned, Member: Key + Copy + Owned>(
+  before: Labeling<Label, Member>,
+  after: Partition<Member>,
+) {
+  claim before.members_among(after.groups)
+    == before.partition.group_of.keys().filter(member => after.group_of.has(member))
+
+  filter_same(
+    before.partition.group_of.keys(),
+    member => any members in after.groups { members.has(member) },
+    member => after.group_of.has(member),
+  )
+}

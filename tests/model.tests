@@ -182,3 +182,17 @@ test "the order of the new groups doesn't decide who moves" (seed: u64) {
   second = before.regroup(shuffled(edit rng, groups), member => weights[member], numbered)
   expect first.moves.map(move => move.member) == second.moves.map(move => move.member)
 }
+
+test "a pool of fresh labels only runs out if it's too small" (seed: u64, leftovers: Leftovers) {
+  var rng = random.new(seed)
+  before = random_labeling(edit rng).regroup(random_groups(edit rng), _ => 1, numbered).labeling
+  groups = random_groups(edit rng)
+  unlimited = before.regroup(groups, _ => 1, numbered, [], leftovers)
+
+  var pool = before.retired.keys() + before.labels + unlimited.history.created
+  expect before.regroup(groups, _ => 1, n => pool.get(n), [], leftovers) == unlimited
+  if not unlimited.history.created.is_empty() {
+    pool.pop()
+    expect before.regroup(groups, _ => 1, n => pool.get(n), [], leftovers) fails :out_of_labels
+  }
+}
