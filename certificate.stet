@@ -8,6 +8,7 @@ type Certificate { columns: List<Size?>, row_prices: List<i128>, column_prices: 
 fn Certificate.is_valid(self, edges: [Edge]) -> Bool {
   proved require are_distinct_pairs(edges)
   claim if result { is_best(edges, @columns) }
+  claim if @adds_up(edges) { result }
 
   if @columns.size != @row_prices.size or has_repeats(@columns, @column_prices.size) {
     return false
@@ -22,6 +23,23 @@ fn Certificate.is_valid(self, edges: [Edge]) -> Bool {
     }
   } by {
     prices_bound_gain(edges, other, @row_prices, @column_prices)
+  }
+
+  // No sum overflows on the way to its total.
+  prove if @adds_up(edges) {
+    (every n in 0..=edges.size {
+      0
+        <= edges[..n].sum(edge => if @columns[edge.row] == edge.column {
+          i128(edge.gain)
+        } else {
+          0
+        })
+        <= n * max_gain
+    })
+      and (every n in 0..=@row_prices.size { 0 <= @row_prices[..n].sum() <= @row_prices.sum() })
+      and (every n in 0..=@column_prices.size {
+        0 <= @column_prices[..n].sum() <= @column_prices.sum()
+      })
   }
 
   gain = edges.sum(edge => if @columns[edge.row] == edge.column { i128(edge.gain) } else { 0 })

@@ -9,7 +9,7 @@ fn hand_out<Label: Key + Copy + Owned, Member: Key + Copy + Owned>(
   pins: [Pin<Label>],
   leftovers: Leftovers,
 ) -> Labeling<Label, Member> fails Problem<Label, Member> {
-  proved require are_distinct_overlaps(overlaps),
+  proved require can_match(overlaps),
     are_between(overlaps, before.labels.size, partition.groups.size)
   proved require are_the_overlaps(overlaps, before.partition, partition)
   claim if fails problem {
@@ -112,8 +112,7 @@ fn give_best_matches<Label: Key + Copy + Owned>(
   old_labels: [Label],
   overlaps: [Overlap],
 ) {
-  proved require are_distinct_overlaps(overlaps),
-    are_between(overlaps, old_labels.size, draft.labels.size)
+  proved require can_match(overlaps), are_between(overlaps, old_labels.size, draft.labels.size)
   proved require are_distinct(old_labels),
     every label in old_labels { not draft.retired.has(label) }
   claim draft.only_adds(old draft, old_labels)
@@ -169,13 +168,16 @@ fn free_edges<Label: Key + Copy + Owned>(
   old_labels: [Label],
   overlaps: [Overlap],
 ) -> List<Edge> {
-  proved require are_distinct_overlaps(overlaps)
+  proved require can_match(overlaps)
   claim matching.are_distinct_pairs(result) and are_free_edges(result, draft, old_labels, overlaps)
+  claim matching.are_in_order(result, old_labels.size, draft.labels.size)
+    and result.size <= overlaps.size
 
   survivor_count = overlaps.sum(overlap => overlap.count)
   var edges = List<Edge>()
   for at, overlap in overlaps {
-    invariant matching.are_distinct_pairs(edges)
+    invariant matching.are_distinct_pairs(edges) and edges.size <= at
+    invariant matching.are_in_order(edges, old_labels.size, draft.labels.size)
     invariant every edge in edges {
       any done in overlaps[..at] { done.from == edge.row and done.to == edge.column }
     }

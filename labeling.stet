@@ -75,6 +75,7 @@ type Partition<Member: Key + Copy + Owned> {
   }
 
   claim every member, at in @group_of { at < @groups.size and @groups[at].has(member) }
+  claim rises(@group_of.entry_list(), entry => entry.value)
 
 Partition is Equal
 
@@ -93,11 +94,13 @@ fn partition_of<Label: Owned, Member: Key + Copy + Owned>(
 
   var group_of = Map<Member, Size>()
   for at, members in groups {
+    invariant rises(group_of.entry_list(), entry => entry.value)
     invariant every done in 0..at { are_distinct(groups[done]) }
     invariant every other, done in group_of { done < at and groups[done].has(other) }
 
     for index, member in members {
       invariant are_distinct(members[..index])
+        and rises(group_of.entry_list(), entry => entry.value)
       invariant every other, done in group_of {
         (done < at and groups[done].has(other)) or (done == at and members[..index].has(other))
       }

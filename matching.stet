@@ -5,21 +5,34 @@
 // join one at a time, each by the chain of swaps with the least slack, which Dijkstra's algorithm
 // finds. A search only looks at the rows that compete with the one that's joining.
 //
-// The search isn't proved. Its final prices go to a check that is, in certificate.stet.
+// The final prices go to the check in certificate.stet, which only passes the best matching. It's
+// proved that they always pass, in the terms of proofs/search.stet.
 
 import random
+import ./frontier { Frontier, Visit }
 
 part certificate
+part proofs/prices, proofs/search
 
-pub type Gain = i128 where 0 < it <= 1 << 120
+// Within these limits no total overflows. They allow for all the members that a Map can hold, with
+// any weights whose total fits in an Int.
+pub const max_edges = (1 << 32) - 1
+const max_gain: i128 = 1 << 95
+
+pub type Gain = i128 where 0 < it <= max_gain
 
 pub data Edge { row: Size, column: Size, gain: Gain }
 
 // Returns the column of each row, or none for a row that's best left out. The edges have to be in
 // order of their rows. Ties depend on that order, and never on how the columns are numbered.
 pub fn best_matching(row_count: Size, column_count: Size, edges: [Edge]) -> List<Size?> {
-  proved require are_distinct_pairs(edges)
+  proved require are_distinct_pairs(edges),
+    are_in_order(edges, row_count, column_count),
+    edges.size <= max_edges
+  claim never panics
+  claim terminates
   claim result.size == row_count and is_best(edges, result)
+  claim are_edges(result, edges)
 
   found = solve(row_count, column_count, edges)
   if not found.is_valid(edges) {
@@ -42,6 +55,12 @@ pub spec fn is_matching(columns: [Size?]) -> Bool {
   }
 }
 
+pub spec fn are_edges(columns: [Size?], edges: [Edge]) -> Bool {
+  every row, found in columns {
+    found is none or any edge in edges { edge.row == row and edge.column == found }
+  }
+}
+
 pub spec fn total_gain(edges: [Edge], columns: [Size?]) -> Int {
   edges.sum(edge => if is_used(edge, columns) { edge.gain } else { 0 })
 }
@@ -54,8 +73,25 @@ pub spec fn are_distinct_pairs(edges: [Edge]) -> Bool {
   edges.all_distinct(edge => (edge.row, edge.column))
 }
 
+pub spec fn are_in_order(edges: [Edge], row_count: Int, column_count: Int) -> Bool {
+  rises(edges, edge => edge.row)
+    and every edge in edges { edge.row < row_count and edge.column < column_count }
+}
+
+// No item has a smaller key than one before it.
+pub spec fn rises<T: Exact>(items: [T], key: fn(T) -> Int) -> Bool {
+  every i in 0..items.size {
+    every j in 0..i { key(items[j]) <= key(items[i]) }
+  }
+}
+
 fn solve(row_count: Size, column_count: Size, edges: [Edge]) -> Certificate {
+  proved require are_distinct_pairs(edges), are_in_order(edges, row_count, column_count)
+  claim never panics
+  claim terminates
   claim result.columns.size == row_count
+    and result.adds_up(edges)
+    and are_edges(result.columns, edges)
 
   var solver = Solver.new(row_count, column_count, edges)
 
@@ -63,13 +99,26 @@ fn solve(row_count: Size, column_count: Size, edges: [Edge]) -> Certificate {
   // shifted. A shuffle makes such a chain take n log n steps. Its seed is fixed, so answers repeat.
   var order = List.filled_by(row_count, row => row), rng = random.new(0)
   rng.shuffle(edit order)
-  for row in order { solver.join(row) }
+  prove order.all_distinct(row => row) and every row in 0..row_count { order.has(row) }
+  for at, row in order {
+    invariant solver.rows.size == row_count and are_rows_of(solver.rows, edges)
+    invariant solver.is_sound() and solver.is_settled_but_for(none)
+    invariant every done in 0..at { solver.covers(order[done]) }
+    invariant every later in at..order.size { solver.has_yet_to_join(order[later]) }
 
-  Certificate {
+    solver.join(row)
+  }
+
+  prove every row in 0..row_count { solver.covers(row) }
+
+  found = Certificate {
     columns: solver.rows.map(row => row.column),
     row_prices: solver.rows.map(row => row.price),
     column_prices: solver.columns.map(column => column.price),
   }
+
+  proof final_prices_add_up(solver, found, edges)
+  found
 }
 
 type Row { edges: [Edge], price: i128 = 0, column: Size? = none }
@@ -87,23 +136,34 @@ type Column {
 // A chain of swaps ends when its last row takes a free column, or goes without one.
 type Ending { distance: i128, row: Size, column: Size? }
 
-type Visit { distance: i128, column: Size }
-
-fn is_nearer(a: Visit, b: Visit) -> Bool { a.distance < b.distance }
-
 type Solver {
   rows: List<Row>,
   columns: List<Column>,
   // The columns that the current search has yet to visit, and those that it has visited.
-  frontier: Heap<Visit> = Heap(),
+  frontier: Frontier = Frontier.new(),
   visited: List<Size> = [],
 }
 
 fn Solver.new(row_count: Size, column_count: Size, edges: [Edge]) -> Solver {
+  proved require are_in_order(edges, row_count, column_count)
+  claim never panics
+  claim terminates
+  claim result.rows.size == row_count and are_rows_of(result.rows, edges)
+  claim result.is_sound() and result.is_settled_but_for(none)
+  claim every row in 0..row_count { result.has_yet_to_join(row) }
+
   var rows = List<Row>(), end = 0
   for row in 0..row_count {
+    invariant rows.size == row and 0 <= end <= edges.size and are_rows_of(rows, edges[..end])
+    invariant end == edges.size or edges[end].row >= row
+
     start = end
-    while end < edges.size and edges[end].row == row { end += 1 }
+    while end < edges.size and edges[end].row == row {
+      invariant start <= end <= edges.size and every at in start..end { edges[at].row == row }
+
+      end += 1
+    }
+
     rows.push(Row { edges: edges[start..end] })
   }
 
@@ -113,25 +173,56 @@ fn Solver.new(row_count: Size, column_count: Size, edges: [Edge]) -> Solver {
 
 // Turns the best matching of the rows so far into the best one that may use this row too.
 fn Solver.join(edit self, newcomer: Size) {
+  proved require @is_sound(), @is_settled_but_for(none), @has_yet_to_join(newcomer)
+  claim never panics
+  claim terminates
+  claim @is_sound() and @is_settled_but_for(none) and @covers(newcomer)
+  claim @carries_on(old self, newcomer)
+
   var price: i128 = 0
-  for edge in @rows[newcomer].edges { price = max(price, edge.gain - @columns[edge.column].price) }
+  for at, edge in @rows[newcomer].edges {
+    invariant 0 <= price <= max_gain
+    invariant every done in @rows[newcomer].edges[..at] {
+      done.gain <= price + @columns[done.column].price
+    }
+
+    price = max(price, edge.gain - @columns[edge.column].price)
+  }
+
   @rows[newcomer].price = price
 
   ending = @search(newcomer)
+  spec searched = self
   @adjust_prices(newcomer, ending.distance)
+  proof repricing_tightens_chains(self, searched, newcomer, ending)
   @swap_along(newcomer, ending)
 }
 
 // Returns the end of the chain of swaps that has the least slack.
 fn Solver.search(edit self, newcomer: Size) -> Ending {
+  proved require @can_search(newcomer), @has_yet_to_join(newcomer)
+  claim never panics
+  claim terminates
+  claim @has_only_searched(old self, newcomer) and @can_search(newcomer)
+  claim @has_found(newcomer, result)
+
   @frontier.clear()
   @visited.clear()
   var best = Ending { distance: @rows[newcomer].price, row: newcomer, column: none }
   @explore(newcomer, newcomer, 0, edit best)
-  while @frontier.pop(is_nearer) is some(visit) and visit.distance < best.distance {
+  spec var distance = 0
+  while @frontier.pop() is some(visit) and visit.distance < best.distance {
+    invariant @has_only_searched(old self, newcomer) and @can_search(newcomer)
+    invariant @is_searching(newcomer, distance, best)
+    invariant @has_explored_all(newcomer, best.distance)
+    invariant @visited.size <= @columns.size
+    decreases (@columns.size - @visited.size, @frontier.visits().size)
+
     // A column is queued again when a shorter way to it turns up.
     if visit.distance > @columns[visit.column].distance { continue }
     @visited.push(visit.column)
+    spec distance = visit.distance
+    proof pigeonhole_in_range(@visited, column => column, 0, @columns.size)
     @explore(newcomer, @holder(visit.column), visit.distance, edit best)
   }
 
@@ -140,12 +231,27 @@ fn Solver.search(edit self, newcomer: Size) -> Ending {
 
 // Tries each thing that a row could do if it lost its column.
 fn Solver.explore(edit self, newcomer: Size, row: Size, row_distance: i128, edit best: Ending) {
+  proved require @can_search(newcomer), @is_searching(newcomer, row_distance, best)
+  proved require @is_reached(newcomer, row, @visited.size), row_distance == @distance_of(row)
+  claim never panics
+  claim terminates
+  claim @has_only_searched(old self, newcomer) and @can_search(newcomer)
+  claim @has_only_shortened(old self, newcomer) and best.distance <= old best.distance
+  claim @is_searching(newcomer, row_distance, best) and @has_explored(newcomer, row, best.distance)
+
   without_column = row_distance + @rows[row].price
   if without_column < best.distance {
     best = Ending { distance: without_column, row, column: none }
   }
 
-  for edge in @rows[row].edges {
+  for at, edge in @rows[row].edges {
+    invariant @has_only_searched(old self, newcomer) and @has_only_shortened(old self, newcomer)
+    invariant best.distance <= min(old best.distance, without_column)
+    invariant @is_searching(newcomer, row_distance, best)
+    invariant every done in @rows[row].edges[..at] {
+      @has_tried(newcomer, done, without_column, best.distance)
+    }
+
     edit column = @columns[edge.column]
     distance = without_column + column.price - edge.gain
     if distance >= best.distance { continue }
@@ -155,15 +261,22 @@ fn Solver.explore(edit self, newcomer: Size, row: Size, row_distance: i128, edit
       column.searched_for = newcomer
       column.distance = distance
       column.reached_from = row
-      @frontier.push(Visit { distance, column: edge.column }, is_nearer)
+      @frontier.push(Visit { distance, column: edge.column })
     }
   }
 }
 
 // Takes all the slack out of the chain that was found, and leaves no edge with less than none.
 fn Solver.adjust_prices(edit self, newcomer: Size, chain_distance: i128) {
+  proved require @can_search(newcomer), @has_chains(newcomer)
+  proved require 0 <= chain_distance <= max_gain, @has_only_visited_within(chain_distance)
+  claim never panics
+  claim @is_repriced(old self, newcomer, chain_distance, @visited.size)
+
   @rows[newcomer].price -= chain_distance
-  for column in @visited {
+  for at, column in @visited {
+    invariant @is_repriced(old self, newcomer, chain_distance, at)
+
     change = chain_distance - @columns[column].distance
     @columns[column].price += change
     @rows[@holder(column)].price -= change
@@ -172,12 +285,26 @@ fn Solver.adjust_prices(edit self, newcomer: Size, chain_distance: i128) {
 
 // Goes back along the chain, handing each row's old column to the row before it.
 fn Solver.swap_along(edit self, newcomer: Size, ending: Ending) {
+  proved require @can_swap(newcomer, ending)
+  claim never panics
+  claim terminates
+  claim @is_sound() and @is_settled_but_for(none) and @carries_on(old self, newcomer)
+
   var row = ending.row, column = ending.column
+  spec var count = @visited.size
   loop {
+    invariant @has_only_swapped(old self)
+    invariant @is_paired_but_for(column)
+      and @is_settled_but_for(newcomer)
+      and @can_take(row, column, 0)
+    invariant @has_tight_chains(newcomer, count) and @is_reached(newcomer, row, count)
+    decreases count
+
     if column is some(taken) { @columns[taken].row = row }
     column = replace(edit @rows[row].column, column)
     if row == newcomer { return }
     row = @columns[column else panic("a row is reached through its column")].reached_from
+    spec count = @visited.find_where(each => each == column) else 0
   }
 }
 

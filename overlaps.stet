@@ -25,6 +25,10 @@ fn survivors_of<Label: Owned, Member: Key + Copy + Owned>(
     }
   }
 
+  claim if succeeds {
+    rises(result, survivor => survivor.from) and result.size <= matching.max_edges
+  }
+
   claim if succeeds { result.sum(survivor => survivor.weight) <= Int.max_value() }
   claim if succeeds { members.sum(member => weight_of(member)) <= Int.max_value() }
   claim if succeeds {
@@ -34,6 +38,11 @@ fn survivors_of<Label: Owned, Member: Key + Copy + Owned>(
   var survivors = List<Survivor<Member>>(), total = 0
   for at in 0..before.group_of.size {
     invariant are_survivors(survivors, before.group_of.keys()[..at], before, after, weight_of)
+    invariant rises(survivors, survivor => survivor.from)
+    invariant every survivor in survivors {
+      at > 0 and survivor.from <= before.group_of.value_at(at - 1)
+    }
+
     invariant total == survivors.sum(survivor => survivor.weight)
     invariant total == survivors.map(survivor => survivor.member).sum(member => weight_of(member))
 
@@ -93,7 +102,8 @@ spec fn are_placed<Member: Key + Copy + Owned>(
 // Returns an overlap for each pair of groups that share a member, in order of their first
 // survivors.
 fn overlaps_of<Member>(survivors: [Survivor<Member>]) -> List<Overlap> {
-  claim are_distinct_overlaps(result) and are_totals(result, survivors)
+  proved require rises(survivors, survivor => survivor.from)
+  claim can_match(result) and are_totals(result, survivors)
 
   var by_pair = Map<(Size, Size), Overlap>()
   for at, Survivor { from, to, weight, .. } in survivors {
@@ -101,6 +111,7 @@ fn overlaps_of<Member>(survivors: [Survivor<Member>]) -> List<Overlap> {
       pair == (overlap.from, overlap.to) and overlap.is_total_of(survivors[..at])
     }
 
+    invariant rises(by_pair.entry_list(), entry => entry.key.0)
     invariant every survivor in survivors[..at] { by_pair.has((survivor.from, survivor.to)) }
 
     edit overlap = by_pair.get_or_insert((from, to), Overlap { from, to, count: 0, weight: 0 })
@@ -109,6 +120,13 @@ fn overlaps_of<Member>(survivors: [Survivor<Member>]) -> List<Overlap> {
   }
 
   by_pair.values()
+}
+
+// What the search needs of the overlaps that become its edges.
+spec fn can_match(overlaps: [Overlap]) -> Bool {
+  are_distinct_overlaps(overlaps)
+    and rises(overlaps, overlap => overlap.from)
+    and overlaps.size <= matching.max_edges
 }
 
 spec fn are_distinct_overlaps(overlaps: [Overlap]) -> Bool {

@@ -4,7 +4,7 @@
 pub module
 
 import ./draft { Draft, are_distinct, few_labels_are_used }
-import ./matching { Edge }
+import ./matching { Edge, rises }
 
 part handout, history, labeling, moves, overlaps, problem, refusals, rules
 part proofs/optimal, proofs/shares, proofs/tally, proofs/unchanged
