@@ -26,6 +26,7 @@ pub fn Draft.is_free(self, label: Label) -> Bool {
 }
 
 pub fn Draft.open_groups(self) -> List<Size> {
+  claim are_distinct(result)
   claim every group in result { group < @labels.size and @labels[group] is none }
   claim every group, found in @labels { found is not none or result.has(group) }
 

@@ -115,6 +115,7 @@ fn give_best_matches<Label: Key + Copy + Owned>(
   proved require can_match(overlaps), are_between(overlaps, old_labels.size, draft.labels.size)
   proved require are_distinct(old_labels),
     every label in old_labels { not draft.retired.has(label) }
+  claim never panics
   claim draft.only_adds(old draft, old_labels)
   claim every rival: List<Label> {
     every labels: List<Label> {
@@ -135,6 +136,10 @@ fn give_best_matches<Label: Key + Copy + Owned>(
   columns = matching.best_matching(old_labels.size, draft.labels.size, edges)
   for from, found in columns {
     invariant draft.only_adds(pinned, old_labels)
+    invariant every to, given in draft.labels {
+      given == pinned.labels[to] or any done in 0..from { columns[done] == to }
+    }
+
     invariant every done in 0..from {
       if columns[done] is some(to) {
         to < draft.labels.size and draft.labels[to] == old_labels[done]
@@ -168,7 +173,9 @@ fn free_edges<Label: Key + Copy + Owned>(
   old_labels: [Label],
   overlaps: [Overlap],
 ) -> List<Edge> {
-  proved require can_match(overlaps)
+  proved require can_match(overlaps), are_between(overlaps, old_labels.size, draft.labels.size)
+  claim never panics
+  claim every edge in result { is_free_edge(edge, draft, old_labels) }
   claim matching.are_distinct_pairs(result) and are_free_edges(result, draft, old_labels, overlaps)
   claim matching.are_in_order(result, old_labels.size, draft.labels.size)
     and result.size <= overlaps.size
@@ -177,6 +184,7 @@ fn free_edges<Label: Key + Copy + Owned>(
   var edges = List<Edge>()
   for at, overlap in overlaps {
     invariant matching.are_distinct_pairs(edges) and edges.size <= at
+    invariant every edge in edges { is_free_edge(edge, draft, old_labels) }
     invariant matching.are_in_order(edges, old_labels.size, draft.labels.size)
     invariant every edge in edges {
       any done in overlaps[..at] { done.from == edge.row and done.to == edge.column }
@@ -201,7 +209,10 @@ fn free_edges<Label: Key + Copy + Owned>(
 
 // One unit of weight is worth more than all the members together, so their number only breaks ties.
 // Without it, members that weigh nothing could move for no reason.
-fn gain_of(overlap: Overlap, survivor_count: Size) -> i128 {
+fn gain_of(overlap: Overlap, survivor_count: Size) -> matching.Gain {
+  proved require 0 < overlap.count <= survivor_count <= matching.max_edges
+  claim never panics
+
   i128(overlap.weight) * (survivor_count + 1) + overlap.count
 }
 
@@ -243,6 +254,9 @@ fn give_in_order<Label: Key + Copy + Owned>(
   labels: [Label],
   open_groups: [Size],
 ) {
+  proved require are_distinct(open_groups),
+    every group in open_groups { draft.labels.get(group) is some(none) }
+  claim never panics
   claim draft.only_adds(old draft, labels)
   claim (every label in labels { draft.has_used(label) })
     or every group in open_groups { draft.labels.get(group) is some(some(_)) }
@@ -250,6 +264,7 @@ fn give_in_order<Label: Key + Copy + Owned>(
   var next = 0
   for at, label in labels {
     invariant draft.only_adds(old draft, labels)
+    invariant every later in next..open_groups.size { draft.labels[open_groups[later]] is none }
     invariant next == open_groups.size or every done in labels[..at] { draft.has_used(done) }
     invariant every group in open_groups[..next] { draft.labels.get(group) is some(some(_)) }
 
@@ -266,6 +281,7 @@ fn give_fresh_labels<Label: Key + Copy + Owned, Member: Owned>(
 ) fails Problem<Label, Member> {
   claim draft.extends(old draft)
   claim if (old draft).is_full() { succeeds }
+  claim if succeeds { draft.is_full() }
   claim if fails problem { problem is :out_of_labels | :repeated_fresh_label(_) }
   claim if fails :out_of_labels {
     any n in 0..draft.labels.size + draft.retired.size { fresh_label(n) is none }
@@ -278,10 +294,15 @@ fn give_fresh_labels<Label: Key + Copy + Owned, Member: Owned>(
   }
 
   var offered = Set<Label>()
-  for group in draft.open_groups() {
+  open_groups = draft.open_groups()
+  for at, group in open_groups {
+    invariant draft.extends(old draft)
+      and every done in open_groups[..at] { draft.labels[done] is not none }
     invariant every n, label in offered.keys() { fresh_label(n) == label and draft.has_used(label) }
 
     while draft.is_open(group) {
+      invariant draft.extends(old draft)
+        and every done in open_groups[..at] { draft.labels[done] is not none }
       invariant every n, label in offered.keys() {
         fresh_label(n) == label and draft.has_used(label)
       }

@@ -103,6 +103,9 @@ spec fn are_placed<Member: Key + Copy + Owned>(
 // survivors.
 fn overlaps_of<Member>(survivors: [Survivor<Member>]) -> List<Overlap> {
   proved require rises(survivors, survivor => survivor.from)
+  proved require survivors.size <= matching.max_edges,
+    survivors.sum(survivor => survivor.weight) <= Int.max_value()
+  claim never panics
   claim can_match(result) and are_totals(result, survivors)
 
   var by_pair = Map<(Size, Size), Overlap>()
@@ -111,9 +114,13 @@ fn overlaps_of<Member>(survivors: [Survivor<Member>]) -> List<Overlap> {
       pair == (overlap.from, overlap.to) and overlap.is_total_of(survivors[..at])
     }
 
+    invariant by_pair.values().sum(overlap => overlap.count) == at
+    invariant by_pair.values().sum(overlap => overlap.weight)
+      == survivors[..at].sum(survivor => survivor.weight)
     invariant rises(by_pair.entry_list(), entry => entry.key.0)
     invariant every survivor in survivors[..at] { by_pair.has((survivor.from, survivor.to)) }
 
+    prove survivors[..at].sum(survivor => survivor.weight) + weight <= Int.max_value()
     edit overlap = by_pair.get_or_insert((from, to), Overlap { from, to, count: 0, weight: 0 })
     overlap.count += 1
     overlap.weight += weight
@@ -127,6 +134,9 @@ spec fn can_match(overlaps: [Overlap]) -> Bool {
   are_distinct_overlaps(overlaps)
     and rises(overlaps, overlap => overlap.from)
     and overlaps.size <= matching.max_edges
+    and overlaps.sum(overlap => overlap.count) <= matching.max_edges
+    and overlaps.sum(overlap => overlap.weight) <= Int.max_value()
+    and every overlap in overlaps { overlap.count > 0 }
 }
 
 spec fn are_distinct_overlaps(overlaps: [Overlap]) -> Bool {
@@ -206,7 +216,20 @@ fn kept_weight_of<Label: Key + Copy + Owned>(
   old_labels: [Label],
   labels: [Label],
 ) -> Int {
+  proved require can_match(overlaps), are_between(overlaps, old_labels.size, labels.size)
+  claim never panics
   claim result == weight_in_place(overlaps, old_labels, labels)
+
+  prove every n in 0..=overlaps.size {
+    0
+      <= overlaps[..n].sum(overlap => if old_labels[overlap.from] == labels[overlap.to] {
+        overlap.weight
+      } else {
+        0
+      })
+      <= overlaps[..n].sum(overlap => overlap.weight)
+      <= Int.max_value()
+  }
 
   overlaps.sum(overlap => if old_labels[overlap.from] == labels[overlap.to] {
     overlap.weight

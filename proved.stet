@@ -12,6 +12,9 @@ pub data Request {
 }
 
 pub fn regrouped(before: Labeling<Text, Int>, request: Request) -> Regrouping<Text, Int> {
+  claim never panics
+  claim terminates
+
   before.regroup(
     request.groups,
     member => request.weights.get(member) else 0,

@@ -132,6 +132,16 @@ spec fn are_free_edges<Label: Key + Copy + Owned>(
   }
 }
 
+spec fn is_free_edge<Label: Key + Copy + Owned>(
+  edge: Edge,
+  draft: Draft<Label>,
+  old_labels: [Label],
+) -> Bool {
+  draft.labels.get(edge.column) is some(none)
+    and old_labels.get(edge.row) is some(label)
+    and not draft.has_used(label)
+}
+
 spec fn free_gain<Label: Key + Copy + Owned>(
   draft: Draft<Label>,
   old_labels: [Label],
