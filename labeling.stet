@@ -21,6 +21,24 @@ pub fn Labeling.new(
   groups: [Group<Label, Member>],
   retired: [Label] = [],
 ) -> Labeling<Label, Member> fails Problem<Label, Member> {
+  claim never panics
+  claim if fails problem {
+    match problem {
+      :duplicate_member(member) => is_listed_twice(member, groups.map(group => group.members))
+      :duplicate_label(label) => any at, group in groups {
+        group.label == label and any earlier in 0..at { groups[earlier].label == label }
+      }
+      :retired_label(label) => retired.has(label) and any group in groups { group.label == label }
+      else => false
+    }
+  }
+
+  claim if succeeds {
+    every member: Member {
+      not is_listed_twice(member, groups.map(group => group.members))
+    }
+  }
+
   claim if succeeds {
     result.labels == groups.map(group => group.label)
       and result.partition.groups == groups.map(group => group.members)
@@ -33,7 +51,9 @@ pub fn Labeling.new(
   labels = groups.map(group => group.label)
   retired_set = Set.of(retired)
   var seen = Set<Label>()
-  for label in labels {
+  for at, label in labels {
+    invariant seen.keys() == labels[..at]
+
     if retired_set.has(label) { fail Problem<Label, Member>.retired_label(label) }
     if not seen.add(label) { fail Problem<Label, Member>.duplicate_label(label) }
   }

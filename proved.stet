@@ -11,9 +11,25 @@ pub data Request {
   leftovers: Leftovers,
 }
 
+pub spec fn Request.is_valid_for(self, before: Labeling<Text, Int>) -> Bool {
+  weights = before.members_among(@groups).map(member => @weights.get(member) else 0)
+  (every member: Int { not regroup.is_listed_twice(member, @groups) })
+    and (every weight in weights { weight >= 0 })
+    and weights.sum() <= Int.max_value()
+    and (every pin in @pins {
+      0 <= pin.group < @groups.size
+        and not before.retired.has(pin.label)
+        and every other in @pins { (other.label == pin.label) == (other.group == pin.group) }
+    })
+    and @fresh_labels.all_distinct(label => label)
+    // This is enough even if every group needs one, and every old or retired label is among them.
+    and @fresh_labels.size >= @groups.size + before.labels.size + before.retired.size
+}
+
 pub fn regrouped(before: Labeling<Text, Int>, request: Request) -> Regrouping<Text, Int> {
   claim never panics
   claim terminates
+  claim if request.is_valid_for(before) { succeeds }
 
   before.regroup(
     request.groups,
