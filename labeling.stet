@@ -64,6 +64,7 @@ pub fn Labeling.new(
 
 // Returns a copy of the groups with their labels, in the order that they were given.
 pub fn Labeling.groups(self) -> List<Group<Label, Member>> {
+  claim never panics
   claim result.size == @labels.size
   claim every at, group in result {
     group.label == @labels[at] and group.members == @partition.groups[at]
@@ -74,6 +75,7 @@ pub fn Labeling.groups(self) -> List<Group<Label, Member>> {
 
 // Returns the label of a member's group, or none if it isn't in any.
 pub fn Labeling.label_of(self, member: Member) -> Label? {
+  claim never panics
   claim every at, members in @partition.groups {
     if members.has(member) { result == @labels[at] }
   }

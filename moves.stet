@@ -22,6 +22,8 @@ fn moves_of<Label: Key + Copy + Owned, Member: Key + Copy + Owned>(
     }
   }
 
+  claim if after.agrees_with(before) { result.is_empty() }
+
   var moves = List<Move<Label, Member>>()
   for at, survivor in survivors {
     invariant moves.map(move => move.member) == survivors[..at]

@@ -1,19 +1,19 @@
 // Laws about whole regroupings. This file is only here for its proofs, and users can't import it.
-import ./regroup { Labeling, Leftovers, Pin, Regrouping }
+import ./regroup { Group, Labeling, Leftovers, Pin, Regrouping }
 
 // The arguments of one call. Tables stand for its two functions, since a function that takes a
 // closure is only proved for those that it's given.
-pub data Request {
-  groups: List<List<Int>>,
-  weights: Map<Int, Int>,
-  fresh_labels: List<Text>,
-  pins: List<Pin<Text>>,
+pub data Request<Label: Key + Copy + Owned, Member: Key + Copy + Owned> {
+  groups: List<List<Member>>,
+  weights: Map<Member, Int>,
+  fresh_labels: List<Label>,
+  pins: List<Pin<Label>>,
   leftovers: Leftovers,
 }
 
-pub spec fn Request.is_valid_for(self, before: Labeling<Text, Int>) -> Bool {
+pub spec fn Request.is_valid_for(self, before: Labeling<Label, Member>) -> Bool {
   weights = before.members_among(@groups).map(member => @weights.get(member) else 0)
-  (every member: Int { not regroup.is_listed_twice(member, @groups) })
+  (every member: Member { not regroup.is_listed_twice(member, @groups) })
     and (every weight in weights { weight >= 0 })
     and weights.sum() <= Int.max_value()
     and (every pin in @pins {
@@ -26,7 +26,10 @@ pub spec fn Request.is_valid_for(self, before: Labeling<Text, Int>) -> Bool {
     and @fresh_labels.size >= @groups.size + before.labels.size + before.retired.size
 }
 
-pub fn regrouped(before: Labeling<Text, Int>, request: Request) -> Regrouping<Text, Int> {
+pub fn regrouped<Label: Key + Copy + Owned, Member: Key + Copy + Owned>(
+  before: Labeling<Label, Member>,
+  request: Request<Label, Member>,
+) -> Regrouping<Label, Member> {
   claim never panics
   claim terminates
   claim if request.is_valid_for(before) { succeeds }
@@ -41,11 +44,11 @@ pub fn regrouped(before: Labeling<Text, Int>, request: Request) -> Regrouping<Te
 }
 
 // Once a label has gone out of use, no run of regroupings brings it back.
-pub fn drop_then_regroup(
-  start: Labeling<Text, Int>,
-  label: Text,
-  first: Request,
-  later: [Request],
+pub fn drop_then_regroup<Label: Key + Copy + Owned, Member: Key + Copy + Owned>(
+  start: Labeling<Label, Member>,
+  label: Label,
+  first: Request<Label, Member>,
+  later: [Request<Label, Member>],
 ) -> Bool {
   claim if succeeds { result }
 
@@ -59,3 +62,28 @@ pub fn drop_then_regroup(
 
   not current.labels.has(label)
 }
+
+// Generic code is only proved for the types that it's used with. A run reaches all of the package
+// and the laws above, so each function at the end of this file proves them for one pair of types.
+pub data Run<Label: Key + Copy + Owned, Member: Key + Copy + Owned> {
+  groups: List<Group<Label, Member>>,
+  retired: List<Label>,
+  label: Label,
+  first: Request<Label, Member>,
+  later: List<Request<Label, Member>>,
+}
+
+fn Run.play(self) -> Bool {
+  saved = Labeling<Label, Member>.new(@groups, @retired)
+  restored = Labeling<Label, Member>.new(saved.groups(), saved.retired.keys())
+  drop_then_regroup(restored, @label, @first, @later)
+}
+
+// This stands for a caller's own type of id.
+pub data Record { name: Text, number: Int }
+
+pub fn text_labels_int_members(run: Run<Text, Int>) -> Bool { run.play() }
+pub fn text_labels_text_members(run: Run<Text, Text>) -> Bool { run.play() }
+pub fn int_labels_int_members(run: Run<Int, Int>) -> Bool { run.play() }
+pub fn int_labels_text_members(run: Run<Int, Text>) -> Bool { run.play() }
+pub fn record_labels_record_members(run: Run<Record, Record>) -> Bool { run.play() }

@@ -146,7 +146,8 @@ pub fn Labeling.regroup(
   }
 
   moves = moves_of(survivors, self, labeling)
-  prove if labeling.agrees_with(self) { moves.is_empty() }
+  prove identical(survivors.map(survivor => survivor.member), @members_also_in(labeling))
+  prove are_the_moves(moves, self, labeling)
   history = history_of(overlaps, @labels, labeling.labels)
   proof history_is_exact(history, self, labeling, weight_of, survivors, overlaps)
 

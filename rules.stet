@@ -87,6 +87,8 @@ pub spec fn History.has_the_splits_and_merges<Label: Key + Copy + Owned, Member:
   after: Labeling<Label, Member>,
   weight_of: pure fn(Member) -> Int,
 ) -> Bool {
+  opaque
+
   members = before.members_also_in(after)
   are_the_divided(@split_shares(), members, before, after, weight_of)
     and are_the_divided(@merge_shares(), members, after, before, weight_of)

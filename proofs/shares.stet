@@ -33,6 +33,8 @@ spec fn lists_divided<Label: Key + Copy + Owned>(
   labels: [Label],
   labels_across: [Label],
 ) -> Bool {
+  opaque
+
   divided.all_distinct(each => each.0)
     and (every each in divided {
       each.1.size > 1 and is_heaviest_first(each.1) and any group in 0..labels.size {
@@ -94,50 +96,20 @@ proof fn history_is_exact<Label: Key + Copy + Owned, Member: Key + Copy + Owned>
   claim history.has_the_splits_and_merges(before, after, weight_of)
 
   members = before.members_also_in(after)
+  prove are_between(overlaps, before.labels.size, after.labels.size)
   prove every overlap in overlaps {
-    overlap.from < before.labels.size
-      and overlap.to < after.labels.size
-      and overlap.count > 0
-      and overlap.count == count_shared(
-        members,
-        before,
-        before.labels[overlap.from],
-        after,
-        after.labels[overlap.to],
-      )
-      and overlap.count == count_shared(
-        members,
-        after,
-        after.labels[overlap.to],
-        before,
-        before.labels[overlap.from],
-      )
-      and overlap.weight == weight_shared(
-        members,
-        before,
-        before.labels[overlap.from],
-        after,
-        after.labels[overlap.to],
-        weight_of,
-      )
-      and overlap.weight == weight_shared(
-        members,
-        after,
-        after.labels[overlap.to],
-        before,
-        before.labels[overlap.from],
-        weight_of,
-      )
+    from = before.labels[overlap.from]
+    to = after.labels[overlap.to]
+    overlap.count > 0
+      and overlap.count == count_shared(members, before, from, after, to)
+      and overlap.count == count_shared(members, after, to, before, from)
+      and overlap.weight == weight_shared(members, before, from, after, to, weight_of)
+      and overlap.weight == weight_shared(members, after, to, before, from, weight_of)
   } by {
-    overlap_is_shared(overlap, before, after, weight_of, survivors)
-    sharing_is_mutual(
-      members,
-      before,
-      before.labels[overlap.from],
-      after,
-      after.labels[overlap.to],
-      weight_of,
-    )
+    from = before.labels[overlap.from]
+    to = after.labels[overlap.to]
+    overlap_is_shared(overlap, from, to, before, after, weight_of, survivors)
+    sharing_is_mutual(members, before, from, after, to, weight_of)
   }
 
   prove every survivor in survivors {
@@ -167,14 +139,14 @@ proof fn history_is_exact<Label: Key + Copy + Owned, Member: Key + Copy + Owned>
 
 proof fn overlap_is_shared<Label: Key + Copy + Owned, Member: Key + Copy + Owned>(
   overlap: Overlap,
+  from: Label,
+  to: Label,
   before: Labeling<Label, Member>,
   after: Labeling<Label, Member>,
   weight_of: pure fn(Member) -> Int,
   survivors: [Survivor<Member>],
 ) {
   spec members = before.members_also_in(after)
-  spec from = before.labels[overlap.from]
-  spec to = after.labels[overlap.to]
 
   require are_survivors(
     survivors,
@@ -184,7 +156,7 @@ proof fn overlap_is_shared<Label: Key + Copy + Owned, Member: Key + Copy + Owned
     weight_of,
   )
   require overlap.is_total_of(survivors)
-  require overlap.from < before.labels.size and overlap.to < after.labels.size
+  require before.labels.get(overlap.from) == from, after.labels.get(overlap.to) == to
 
   claim overlap.count == count_shared(members, before, from, after, to)
   claim overlap.weight == weight_shared(members, before, from, after, to, weight_of)
@@ -193,6 +165,7 @@ proof fn overlap_is_shared<Label: Key + Copy + Owned, Member: Key + Copy + Owned
     overlap.holds(survivor) == is_shared(survivor.member, before, from, after, to)
   }
 
+  shared_by_survivors(from, to, before, after, weight_of, survivors, members)
   sum_same(
     survivors,
     survivor => if overlap.holds(survivor) { 1 } else { 0 },
@@ -202,7 +175,57 @@ proof fn overlap_is_shared<Label: Key + Copy + Owned, Member: Key + Copy + Owned
     survivors,
     survivor => if overlap.holds(survivor) { survivor.weight } else { 0 },
     survivor => if is_shared(survivor.member, before, from, after, to) {
+      survivor.weight
+    } else {
+      0
+    },
+  )
+}
+
+proof fn shared_by_survivors<Label: Key + Copy + Owned, Member: Key + Copy + Owned>(
+  from: Label,
+  to: Label,
+  before: Labeling<Label, Member>,
+  after: Labeling<Label, Member>,
+  weight_of: pure fn(Member) -> Int,
+  survivors: [Survivor<Member>],
+  members: [Member],
+) {
+  require identical(members, survivors.map(survivor => survivor.member))
+  require every survivor in survivors {
+    weigh(survivor.member, weight_of) returns _ and survivor.weight == weight_of(survivor.member)
+  }
+
+  claim count_shared(members, before, from, after, to)
+    == survivors.sum(survivor => if is_shared(survivor.member, before, from, after, to) {
+      1
+    } else {
+      0
+    })
+
+  claim weight_shared(members, before, from, after, to, weight_of)
+    == survivors.sum(survivor => if is_shared(survivor.member, before, from, after, to) {
+      survivor.weight
+    } else {
+      0
+    })
+
+  prove weight_shared(members, before, from, after, to, weight_of)
+    == survivors.sum(survivor => if is_shared(survivor.member, before, from, after, to) {
       weight_of(survivor.member)
+    } else {
+      0
+    })
+
+  sum_same(
+    survivors,
+    survivor => if is_shared(survivor.member, before, from, after, to) {
+      weight_of(survivor.member)
+    } else {
+      0
+    },
+    survivor => if is_shared(survivor.member, before, from, after, to) {
+      survivor.weight
     } else {
       0
     },

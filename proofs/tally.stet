@@ -140,6 +140,12 @@ proof fn same_groups_same_members<Label: Key + Copy + Owned, Member: Key + Copy 
   }
 
   claim before.members_also_in(one) == before.members_also_in(other)
+
+  filter_same(
+    before.partition.group_of.keys(),
+    member => one.partition.group_of.has(member),
+    member => other.partition.group_of.has(member),
+  )
 }
 
 proof fn members_among_partition<Label: Key + Copy + Owned, Member: Key + Copy + Owned>(
