@@ -87,3 +87,4 @@ pub fn text_labels_text_members(run: Run<Text, Text>) -> Bool { run.play() }
 pub fn int_labels_int_members(run: Run<Int, Int>) -> Bool { run.play() }
 pub fn int_labels_text_members(run: Run<Int, Text>) -> Bool { run.play() }
 pub fn record_labels_record_members(run: Run<Record, Record>) -> Bool { run.play() }
+pub fn u32_labels_tuple_members(run: Run<u32, (u8, Text)>) -> Bool { run.play() }

@@ -25,7 +25,7 @@ proof fn best_matching_keeps_most<Label: Key + Copy + Owned>(
   rival_columns = columns_of(old_labels, rival)
 
   // The rival is a matching too, so it gains no more from the overlaps that are free.
-  prove matching.total_gain(edges, rival_columns) <= matching.total_gain(edges, columns)
+  no_matching_gains_more(pinned, old_labels, overlaps, edges, columns, rival_columns, scale)
 
   // Both labelings honor the pins, so they agree on each overlap that isn't free.
   prove every overlap in overlaps {
@@ -37,6 +37,47 @@ proof fn best_matching_keeps_most<Label: Key + Copy + Owned>(
   gain_follows_free_gain(pinned, old_labels, overlaps, rival_columns, columns, rival, labels, scale)
   gain_is_weight_then_count(overlaps, old_labels, rival, scale)
   gain_is_weight_then_count(overlaps, old_labels, labels, scale)
+  weight_comes_first(
+    weight_in_place(overlaps, old_labels, rival),
+    count_in_place(overlaps, old_labels, rival),
+    weight_in_place(overlaps, old_labels, labels),
+    count_in_place(overlaps, old_labels, labels),
+    scale,
+  )
+}
+
+proof fn weight_comes_first(
+  rival_weight: Int,
+  rival_count: Int,
+  weight: Int,
+  count: Int,
+  scale: Int,
+) {
+  require rival_count >= 0, 0 <= count < scale
+  require rival_weight * scale + rival_count <= weight * scale + count
+  claim rival_weight < weight or (rival_weight == weight and rival_count <= count)
+}
+
+proof fn no_matching_gains_more<Label: Key + Copy + Owned>(
+  pinned: Draft<Label>,
+  old_labels: [Label],
+  overlaps: [Overlap],
+  edges: [Edge],
+  columns: [Size?],
+  other: [Size?],
+  scale: Int,
+) {
+  require are_free_edges(edges, pinned, old_labels, overlaps), matching.is_best(edges, columns)
+  require matching.is_matching(other), other.size == columns.size, columns.size <= 1 << 48
+  require scale == overlaps.sum(overlap => overlap.count) + 1
+  claim free_gain(pinned, old_labels, overlaps, other, scale)
+    <= free_gain(pinned, old_labels, overlaps, columns, scale)
+
+  // Without these, the proof is only found for some types of label.
+  prove matching.total_gain(edges, other) <= matching.total_gain(edges, columns)
+    and matching.total_gain(edges, other) == free_gain(pinned, old_labels, overlaps, other, scale)
+    and matching.total_gain(edges, columns)
+      == free_gain(pinned, old_labels, overlaps, columns, scale)
 }
 
 // A labeling as a matching: the new group that has each old label.

@@ -98,13 +98,14 @@ proof fn best_matching_keeps_all<Label: Key + Copy + Owned>(
 ) {
   require are_distinct(old_labels), pinned.leads_to(same), all_stay(overlaps, old_labels, same)
   require are_free_edges(edges, pinned, old_labels, overlaps), matching.is_best(edges, columns)
+  require columns.size == old_labels.size
   claim every overlap in overlaps {
     if overlap.is_free_in(pinned, old_labels) { overlap.is_matched_by(columns) }
   }
 
   scale = overlaps.sum(overlap => overlap.count) + 1
   same_columns = columns_of(old_labels, same)
-  prove matching.total_gain(edges, same_columns) <= matching.total_gain(edges, columns)
+  no_matching_gains_more(pinned, old_labels, overlaps, edges, columns, same_columns, scale)
   only_all_gains_as_much(pinned, old_labels, overlaps, same_columns, columns, scale)
 }
 
