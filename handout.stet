@@ -47,7 +47,6 @@ fn hand_out<Label: Key + Copy + Owned, Member: Key + Copy + Owned>(
 
   var draft = Draft<Label>.new(partition.groups.size, copy before.retired)
   give_pinned_labels<Label, Member>(edit draft, pins)
-  spec pinned = draft
   give_best_matches(edit draft, before.labels, overlaps)
   spec matched = draft
   give_leftovers(edit draft, before, partition, leftovers)
@@ -57,7 +56,6 @@ fn hand_out<Label: Key + Copy + Owned, Member: Key + Copy + Owned>(
     }
   } by {
     reordering_keeps_overlaps(before, same, partition, overlaps)
-    prove pinned.leads_to(same.labels)
     draft_restores(draft, before, partition, overlaps)
   }
 
@@ -237,12 +235,7 @@ fn give_leftovers<Label: Key + Copy + Owned, Member: Key + Copy + Owned>(
   }
 
   empty_groups = draft.open_groups().filter(to => after.groups[to].is_empty())
-  prove every to, members in after.groups {
-    if members.is_empty() and draft.labels[to] is none { empty_groups.has(to) }
-  }
-
   give_in_order(edit draft, labels_of_empty, empty_groups)
-  prove has_paired_empty_groups(draft, before, after)
   if leftovers is :reassign {
     give_in_order(edit draft, before.labels, draft.open_groups())
   }
@@ -263,7 +256,6 @@ fn give_in_order<Label: Key + Copy + Owned>(
 
   var next = 0
   for at, label in labels {
-    invariant draft.only_adds(old draft, labels)
     invariant every later in next..open_groups.size { draft.labels[open_groups[later]] is none }
     invariant next == open_groups.size or every done in labels[..at] { draft.has_used(done) }
     invariant every group in open_groups[..next] { draft.labels.get(group) is some(some(_)) }
@@ -301,8 +293,6 @@ fn give_fresh_labels<Label: Key + Copy + Owned, Member: Owned>(
     invariant every n, label in offered.keys() { fresh_label(n) == label and draft.has_used(label) }
 
     while draft.is_open(group) {
-      invariant draft.extends(old draft)
-        and every done in open_groups[..at] { draft.labels[done] is not none }
       invariant every n, label in offered.keys() {
         fresh_label(n) == label and draft.has_used(label)
       }

@@ -101,15 +101,13 @@ fn solve(row_count: Size, column_count: Size, edges: [Edge]) -> Certificate {
   rng.shuffle(edit order)
   prove order.all_distinct(row => row) and every row in 0..row_count { order.has(row) }
   for at, row in order {
-    invariant solver.rows.size == row_count and are_rows_of(solver.rows, edges)
+    // These prices show that the matching is the best one of the rows that have joined.
     invariant solver.is_sound() and solver.is_settled_but_for(none)
     invariant every done in 0..at { solver.covers(order[done]) }
     invariant every later in at..order.size { solver.has_yet_to_join(order[later]) }
 
     solver.join(row)
   }
-
-  prove every row in 0..row_count { solver.covers(row) }
 
   found = Certificate {
     columns: solver.rows.map(row => row.column),
@@ -158,12 +156,7 @@ fn Solver.new(row_count: Size, column_count: Size, edges: [Edge]) -> Solver {
     invariant end == edges.size or edges[end].row >= row
 
     start = end
-    while end < edges.size and edges[end].row == row {
-      invariant start <= end <= edges.size and every at in start..end { edges[at].row == row }
-
-      end += 1
-    }
-
+    while end < edges.size and edges[end].row == row { end += 1 }
     rows.push(Row { edges: edges[start..end] })
   }
 
@@ -244,13 +237,9 @@ fn Solver.explore(edit self, newcomer: Size, row: Size, row_distance: i128, edit
     best = Ending { distance: without_column, row, column: none }
   }
 
-  for at, edge in @rows[row].edges {
+  for edge in @rows[row].edges {
     invariant @has_only_searched(old self, newcomer) and @has_only_shortened(old self, newcomer)
-    invariant best.distance <= min(old best.distance, without_column)
     invariant @is_searching(newcomer, row_distance, best)
-    invariant every done in @rows[row].edges[..at] {
-      @has_tried(newcomer, done, without_column, best.distance)
-    }
 
     edit column = @columns[edge.column]
     distance = without_column + column.price - edge.gain

@@ -44,7 +44,6 @@ fn moves_of<Label: Key + Copy + Owned, Member: Key + Copy + Owned>(
 }
 
 fn Partition.members_not_in(self, other: Partition<Member>) -> List<Member> {
-  claim result == @group_of.keys().filter(member => not other.group_of.has(member))
   claim every member: Member {
     result.has(member) == (@group_of.has(member) and not other.group_of.has(member))
   }

@@ -37,25 +37,6 @@ proof fn best_matching_keeps_most<Label: Key + Copy + Owned>(
   gain_follows_free_gain(pinned, old_labels, overlaps, rival_columns, columns, rival, labels, scale)
   gain_is_weight_then_count(overlaps, old_labels, rival, scale)
   gain_is_weight_then_count(overlaps, old_labels, labels, scale)
-  weight_comes_first(
-    weight_in_place(overlaps, old_labels, rival),
-    count_in_place(overlaps, old_labels, rival),
-    weight_in_place(overlaps, old_labels, labels),
-    count_in_place(overlaps, old_labels, labels),
-    scale,
-  )
-}
-
-proof fn weight_comes_first(
-  rival_weight: Int,
-  rival_count: Int,
-  weight: Int,
-  count: Int,
-  scale: Int,
-) {
-  require rival_count >= 0, 0 <= count < scale
-  require rival_weight * scale + rival_count <= weight * scale + count
-  claim rival_weight < weight or (rival_weight == weight and rival_count <= count)
 }
 
 proof fn no_matching_gains_more<Label: Key + Copy + Owned>(

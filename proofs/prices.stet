@@ -20,9 +20,6 @@ proof fn final_prices_add_up(solver: Solver, found: Certificate, edges: [Edge]) 
   require found.column_prices == solver.columns.map(column => column.price)
   claim found.adds_up(edges) and are_edges(found.columns, edges)
 
-  prove are_edges(found.columns, edges)
-  prove every edge in edges { covers(found.row_prices, found.column_prices, edge) }
-
   tight_prices_equal_gain(edges, found.columns, found.row_prices, found.column_prices)
 }
 

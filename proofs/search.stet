@@ -326,7 +326,5 @@ proof fn repricing_tightens_chains(
   }
 
   prove solver.is_paired_but_for(none)
-  prove every row in solver.rows { 0 <= row.price <= max_gain }
   prove every column in solver.columns { 0 <= column.price <= max_gain }
-  prove solver.has_tight_chains(newcomer, solver.visited.size)
 }

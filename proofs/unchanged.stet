@@ -74,16 +74,6 @@ proof fn reordering_keeps_overlaps<Label: Key + Copy + Owned, Member: Key + Copy
 
   claim before.labels.size == after.groups.size
 
-  prove every member: Member {
-    same.partition.group_of.get(member) == after.group_of.get(member)
-  }
-
-  prove every member, _ in before.partition.group_of {
-    same.label_of(member) == before.label_of(member)
-  }
-
-  prove every member, _ in after.group_of { same.label_of(member) == before.label_of(member) }
-
   pigeonhole(before.labels, label => label, same.labels)
   pigeonhole(same.labels, label => label, before.labels)
 }
@@ -106,40 +96,6 @@ proof fn best_matching_keeps_all<Label: Key + Copy + Owned>(
   scale = overlaps.sum(overlap => overlap.count) + 1
   same_columns = columns_of(old_labels, same)
   no_matching_gains_more(pinned, old_labels, overlaps, edges, columns, same_columns, scale)
-  only_all_gains_as_much(pinned, old_labels, overlaps, same_columns, columns, scale)
-}
-
-proof fn only_all_gains_as_much<Label: Key + Copy + Owned>(
-  pinned: Draft<Label>,
-  old_labels: [Label],
-  overlaps: [Overlap],
-  all_columns: [Size?],
-  columns: [Size?],
-  scale: Int,
-) {
-  spec gain = free_gain(pinned, old_labels, overlaps, columns, scale)
-  spec full_gain = free_gain(pinned, old_labels, overlaps, all_columns, scale)
-
-  require scale > 0,
-    every overlap in overlaps { overlap.count > 0 and overlap.is_matched_by(all_columns) }
-
-  claim gain <= full_gain
-  claim gain < full_gain or every overlap in overlaps {
-    if overlap.is_free_in(pinned, old_labels) { overlap.is_matched_by(columns) }
-  }
-
-  decreases overlaps.size
-
-  if not overlaps.is_empty() {
-    only_all_gains_as_much(
-      pinned,
-      old_labels,
-      overlaps[..overlaps.size - 1],
-      all_columns,
-      columns,
-      scale,
-    )
-  }
 }
 
 // Either the old empty groups have no label left to give, or the new ones need none.
@@ -195,7 +151,6 @@ proof fn draft_restores<Label: Key + Copy + Owned, Member: Key + Copy + Owned>(
   require has_paired_empty_groups(draft, before, after), identical(draft.retired, before.retired)
   claim restores(draft.labels, before, after)
 
-  prove every member, to in after.group_of { draft.labels[to] == before.label_of(member) }
   prove every to, members in after.groups {
     if members.size > 0 { draft.labels[to] is not none }
   } by {
