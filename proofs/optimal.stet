@@ -14,7 +14,7 @@ proof fn best_matching_keeps_most<Label: Key + Copy + Owned>(
   require are_between(overlaps, old_labels.size, pinned.labels.size)
   require are_free_edges(edges, pinned, old_labels, overlaps), matching.is_best(edges, columns)
   require pinned.leads_to(rival), pinned.leads_to(labels)
-  require columns.size == old_labels.size
+  require columns.size == old_labels.size, columns.size <= 1 << 48
   require every from, found in columns {
     if found is some(to) { stays(from, to, old_labels, labels) }
   }
@@ -54,7 +54,7 @@ proof fn no_matching_gains_more<Label: Key + Copy + Owned>(
   claim free_gain(pinned, old_labels, overlaps, other, scale)
     <= free_gain(pinned, old_labels, overlaps, columns, scale)
 
-  // Without these, the proof is only found for some types of label.
+  // The search compares matchings by their edges, which gain what the free overlaps do.
   prove matching.total_gain(edges, other) <= matching.total_gain(edges, columns)
     and matching.total_gain(edges, other) == free_gain(pinned, old_labels, overlaps, other, scale)
     and matching.total_gain(edges, columns)

@@ -88,7 +88,7 @@ proof fn best_matching_keeps_all<Label: Key + Copy + Owned>(
 ) {
   require are_distinct(old_labels), pinned.leads_to(same), all_stay(overlaps, old_labels, same)
   require are_free_edges(edges, pinned, old_labels, overlaps), matching.is_best(edges, columns)
-  require columns.size == old_labels.size
+  require columns.size == old_labels.size, columns.size <= 1 << 48
   claim every overlap in overlaps {
     if overlap.is_free_in(pinned, old_labels) { overlap.is_matched_by(columns) }
   }
