@@ -68,6 +68,20 @@ fn most_kept(
   most
 }
 
+// Unless it's pinned, an old label keeps one of its members, or was and still is on an empty group.
+fn expect_no_label_on_strangers(
+  before: [Group<Text, Int>],
+  after: Labeling<Text, Int>,
+  pins: [Pin<Text>],
+) {
+  for group in after.groups() {
+    was = before.first_where(each => each.label == group.label) else continue
+    expect pins.any(pin => pin.label == group.label)
+      or group.members.any(member => was.members.has(member))
+      or (group.members.is_empty() and was.members.is_empty())
+  }
+}
+
 fn expect_right_moves(before: [Group<Text, Int>], result: Regrouping<Text, Int>, weights: [Int]) {
   after = result.labeling.groups()
   var moves = List<Move<Text, Int>>(), joined = List<Int>(), left = List<Int>()
@@ -143,6 +157,7 @@ test "a run of regroupings agrees with the model" (seed: u64, leftovers: Leftove
       expect result.history.retired.is_empty() or result.history.created.is_empty()
     }
 
+    if leftovers is :retire { expect_no_label_on_strangers(before, result.labeling, pins) }
     expect_right_moves(before, result, weights)
     expect_right_history(before, result, weights)
     current = result.labeling
