@@ -6,6 +6,7 @@
 - **Where do new labels come from?** The caller supplies them, since the package can't invent an owner.
 - **How much has to move to count as a split or a merge?** Here one member is enough. Each part comes with its size and weight, so that a caller can ignore small ones.
 - **What if the groups are unchanged, but a pin moves a label?** The pin wins.
+- **Among labelings that keep the same weight and as many members, should the one that retires the fewest labels win?** Here it needn't. Red [1, 2, 3] and blue [4], regrouped as [1, 2, 4] and [3], become red and a fresh label, though blue and red would keep as much. With no fresh label left, that call is refused. `:reassign` avoids it.
 
 ## Rules that must always hold
 1. Every new group gets one label, and no label goes to two groups.
@@ -15,6 +16,7 @@
 5. If my groups are unchanged apart from their order, every label stays and nobody moves.
 6. I'm told that a member moves exactly when its label changes.
 7. The history lists every split, merge and retirement, and none that didn't happen.
+8. Valid input gets a result, and I'm only refused for a fault that my input has.
 
 ## Other rules
 - Empty groups are allowed. The labels of old empty groups go to new empty groups, both in the order given.

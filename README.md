@@ -49,22 +49,32 @@ Bad input fails with a `Problem`, such as `:duplicate_member(7)` or `:out_of_lab
 A million members in 100,000 groups take about 0.2 s when the new groups resemble the old ones. If the two are unrelated, that's about 1 s with equal weights, and 5 to 20 s with unequal ones. Ten million members in a million groups take about 4 s, or 35 s if unrelated. test/large.stet times several shapes.
 
 ## What's proved
-These hold whenever `regroup` returns a result. They're proved for Text labels and Int members, with any weights.
+Valid input gets a result.
+- `regroup` always ends, and never panics.
+- It succeeds if no member is listed twice, the weights and the pins are as described above, and `fresh_label` has enough labels and repeats none. One for each new group, old label and retired label is always enough.
+- A repeated member, a bad weight or a pin that can't be honored is always refused. Any `Problem` from `regroup` or `Labeling.new` names a fault that the input really has. For `:out_of_labels`, that only means that `fresh_label` ran out short of the number above.
+
+Every result keeps these rules.
 - The groups come back as they were given. Each has one label, and no label goes to two groups.
 - Every pin is honored.
 - An old label that no new group has is retired, and no later regrouping brings it back.
-- `moves` lists exactly the members whose label changed, each with its old and new label. `joined`, `left`, `kept_weight` and the history's `retired` and `created` are exact too.
-
-## What's checked on every call
 - No other labeling that honors the pins keeps more weight in place, or the same weight and more members.
-- If the groups are unchanged apart from their order, and no pin says otherwise, nobody moves.
+- If the groups are unchanged apart from their order, and no pin says otherwise, every label stays, even on an empty group. Nobody moves, and no fresh label is needed.
+- `moves` lists exactly the members whose label changed, each once, with its weight and its old and new label. `joined`, `left` and the history's `retired` and `created` are exact too, with no repeats, and so is `kept_weight`.
+- The history lists each split and merge once, and none that didn't happen. Each has all its shares once, heaviest first, with their true sizes and weights.
 
-The search for the best labeling isn't proved. It ends with a check of its answer, and panics if that fails. It's proved that any answer that passes the check keeps both rules.
+The search also checks its own answer on every call, and it's proved that the check always passes.
+
+### Where the proofs stop
+- **Types.** They cover Text or Int labels with Text or Int members, u32 labels with tuples for members, and one record type used for both. Other types run the same code, and one more line in proved.stet has the prover try another pair.
+- **Your two functions.** They cover any weights and any fresh labels, as long as `weight_of` and `fresh_label` return, and `fresh_label` has no effects.
+- **Time and memory.** They set no limit on either, and assume that memory doesn't run out.
+- **Saving.** A retired label is only remembered between runs if you save and restore it.
 
 ## What's only tested
-- That valid input gets a result, without a failure or a panic, and that bad input gets the right `Problem`.
-- The splits and merges, and the weight on each move.
-- That unchanged empty groups keep their labels, and which groups get leftover and fresh labels.
+- That a pool with just enough fresh labels doesn't run out.
+- Which groups get leftover and fresh labels, and that a label only goes to strangers by a pin or with `:reassign`.
+- The order of the splits and merges, and of shares that weigh the same.
 - That the order of the new groups doesn't decide who moves.
 
-tests/model.tests compares runs of random regroupings with a model that tries every labeling.
+tests/model.tests compares runs of random regroupings with a model that tries every labeling, and tests/wide.tests looks for a better labeling of up to 60 groups. test/large.stet regroups a million members, with equal, uneven and the largest weights. slow/importer.sh, which is run by hand, checks that another project can prove a claim from these.
