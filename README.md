@@ -51,7 +51,7 @@ A million members in 100,000 groups take about 0.2 s when the new groups resembl
 ## What's proved
 Valid input gets a result.
 - `regroup` always ends, and never panics.
-- It succeeds if no member is listed twice, the weights and the pins are as described above, and `fresh_label` has enough labels and repeats none. One for each new group, old label and retired label is always enough.
+- It succeeds if no member is listed twice, the weights are as described above, the pins can all be honored, and `fresh_label` has enough labels and repeats none. One for each new group, old label and retired label is always enough.
 - A repeated member, a bad weight or a pin that can't be honored is always refused. Any `Problem` from `regroup` or `Labeling.new` names a fault that the input really has. For `:out_of_labels`, that only means that `fresh_label` ran out short of the number above.
 
 Every result keeps these rules.
