@@ -33,7 +33,44 @@ fn try_sorting_into_tiers(edit rng: random.Rng) {
   _ = in_time("teams into tiers", teams, tiers, ratings)
 }
 
+type Grouping = at_random | by_range | by_remainder | by_rating
+
+fn grouped(
+  edit rng: random.Rng,
+  grouping: Grouping,
+  size: Size,
+  ratings: [Int],
+) -> List<List<Int>> {
+  var members = List.filled_by(member_count, member => member)
+  match grouping {
+    :at_random => rng.shuffle(edit members)
+    :by_range => {}
+    :by_remainder => members.sort_by_int(member => member % (member_count / size))
+    :by_rating => members.sort_by_int(member => ratings[member])
+  }
+
+  in_groups_of(size, members)
+}
+
+fn try_each_pair_of_groupings(edit rng: random.Rng, old_size: Size, new_size: Size) {
+  ratings = List.filled_by(member_count, _ => rng.below(1_000_000))
+  for from in Grouping.all {
+    old_groups = grouped(edit rng, from, old_size, ratings)
+    before = Labeling<Int, Int>.new([]).regroup(old_groups, _ => 1, n => n).labeling
+    for to in Grouping.all {
+      name = "{old_size} {from} to {new_size} {to}"
+      groups = grouped(edit rng, to, new_size, ratings)
+      _ = in_time("{name}, with equal weights", before, groups, List.filled(member_count, 1))
+      _ = in_time("{name}, weighed by rating", before, groups, ratings)
+    }
+  }
+}
+
 fn main() {
   var rng = random.new(1)
+  for (old_size, new_size) in [(3, 3), (10, 11)] {
+    try_each_pair_of_groupings(edit rng, old_size, new_size)
+  }
+
   try_sorting_into_tiers(edit rng)
 }
