@@ -11,7 +11,7 @@
 import random
 import ./frontier { Frontier, Visit }
 
-part certificate
+part auction, certificate
 part proofs/prices, proofs/search
 
 // Within these limits no total overflows. They allow for all the members that a Map can hold, with

@@ -82,3 +82,53 @@ test accepts {
   [0, 0], [5, 4], [0, 0]    => false  // Two rows share a column.
   [1, 0], [5, 4], [0, -1]   => false  // A price is negative.
 }
+
+// Gains that tie, that differ only slightly, that follow the column, and that are the largest.
+fn random_edges(edit rng: random.Rng, row_count: Size, column_count: Size) -> List<Edge> {
+  kind = rng.below(5)
+  density = rng.float()
+  var edges = List<Edge>()
+  for row in 0..row_count {
+    for column in 0..column_count {
+      gain: i128 = match kind {
+        0 => 1 + rng.below(2)
+        1 => 1 + rng.below(1000)
+        2 => 1_000_000 + rng.below(10)
+        3 => 1 + column
+        else => max_gain - rng.below(3)
+      }
+
+      if rng.chance(density) { edges.push(Edge { row, column, gain }) }
+    }
+  }
+
+  edges
+}
+
+fn gain_from(edges: [Edge], columns: [Size?]) -> i128 {
+  edges.filter(edge => columns[edge.row] == edge.column).sum(edge => i128(edge.gain))
+}
+
+test "an auction gains as much as the search, however the columns are numbered" (seed: u64) {
+  var rng = random.new(seed)
+  for limit in [3, 6, 30] {
+    row_count = rng.below(limit)
+    column_count = rng.below(limit)
+    edges = random_edges(edit rng, row_count, column_count)
+    found = by_auction(row_count, column_count, edges, 1000) else panic("it gave up")
+    expect gain_from(edges, found.columns)
+      == gain_from(edges, best_matching(row_count, column_count, edges))
+
+    var numbers = List.filled_by(column_count, column => Size(column))
+    rng.shuffle(edit numbers)
+    renumbered = edges.map(edge => Edge { ..edge, column: numbers[edge.column] })
+    again = by_auction(row_count, column_count, renumbered, 1000) else panic("it gave up")
+    expect again.columns == found.columns.map(column => column.map(at => numbers[at]))
+  }
+}
+
+test "an auction gives up when the bidding goes on too long" {
+  edges = edges_of([[9, 9], [9, 9], [9, 9]])
+  expect by_auction(3, 2, edges, 1) is none
+  expect by_auction(3, 2, edges, 100) is not none
+}
