@@ -29,23 +29,37 @@ fn by_auction(row_count: Size, column_count: Size, edges: [Edge], max_passes: u1
   proved require are_distinct_pairs(edges),
     are_in_order(edges, row_count, column_count),
     edges.size <= max_edges
+  claim never panics
+  claim terminates
+  claim if result is some(found) {
+    found.columns.size == row_count and found.adds_up(edges) and are_edges(found.columns, edges)
+  }
 
   if max(row_count, column_count) >= max_scale { return none }
   scale = row_count + 1
   var auction = Auction.new(row_count, column_count, edges, scale)
   var step: Price = (edges.max_by(edge => edge.gain)?.gain else 1) * scale
   while step > 1 {
+    invariant auction.is_between(row_count, column_count)
+    decreases step
+
     step = max(step / 8, 1)
     if not auction.hold_round(step, Int(max_passes) * edges.size) { return none }
   }
 
   found = auction.certificate(edges, scale)
-  if found.is_valid(edges) { found } else { none }
+  if found.can_be_used(edges) { found } else { none }
 }
 
 fn Auction.new(row_count: Size, column_count: Size, edges: [Edge], scale: Size) -> Auction {
+  proved require are_in_order(edges, row_count, column_count), scale <= max_scale
+  claim never panics
+  claim result.is_between(row_count, column_count)
+
   var rows = List.filled(row_count, Bidder {}), columns = List.filled(column_count, Bidder {})
   for edge in edges {
+    invariant only_name(rows, column_count) and only_name(columns, row_count)
+
     gain = edge.gain * scale
     rows[edge.row].choices.push(Choice { partner: edge.column, gain })
     columns[edge.column].choices.push(Choice { partner: edge.row, gain })
@@ -56,6 +70,11 @@ fn Auction.new(row_count: Size, column_count: Size, edges: [Edge], scale: Size) 
 
 // Returns false if either side's bidding needs more looks than this.
 fn Auction.hold_round(edit self, step: Price, max_looks: Size) -> Bool {
+  proved require @is_between(@rows.size, @columns.size)
+  claim never panics
+  claim terminates
+  claim @is_between(old @rows.size, old @columns.size)
+
   // A row that could do better by more than a step gives up its column.
   var free_rows = List<Size>(), free_columns = List<Size>()
   for at, edit row in @rows {
@@ -82,8 +101,17 @@ fn bid_until_settled(
   step: Price,
   max_looks: Size,
 ) -> Bool {
+  proved require only_name(bidders, others.size), only_name(others, bidders.size)
+  proved require every at in waiting { at < bidders.size }
+  claim never panics
+  claim terminates
+  claim bidders.size == old bidders.size and others.size == old others.size
+  claim only_name(bidders, others.size) and only_name(others, bidders.size)
+
   var looks_left: Int = max_looks
   while waiting.pop() is some(at) {
+    decreases (looks_left, waiting.size)
+
     if bidders[at].partner is not none { continue }
     looks_left -= bidders[at].choices.size
     if looks_left < 0 { return false }
@@ -95,6 +123,12 @@ fn bid_until_settled(
 
 // Takes this bidder's best choice, if any would profit it, and returns the bidder that had it.
 fn bid(edit bidders: List<Bidder>, edit others: List<Bidder>, at: Size, step: Price) -> Size? {
+  proved require only_name(bidders, others.size), only_name(others, bidders.size), at < bidders.size
+  claim never panics
+  claim bidders.size == old bidders.size and others.size == old others.size
+  claim only_name(bidders, others.size) and only_name(others, bidders.size)
+  claim if result is some(outbid) { outbid < bidders.size and (old bidders)[at].choices.size > 0 }
+
   var best: Choice? = none, most: Price = 0, second_most: Price = 0
   for choice in bidders[at].choices {
     profit = choice.profit(others)
@@ -119,6 +153,12 @@ fn bid(edit bidders: List<Bidder>, edit others: List<Bidder>, at: Size, step: Pr
 // column's makes up for that. An edge that was short by 1 only stays short if its row's remainder
 // is the cut itself, and there are too few rows to have every remainder.
 fn Auction.certificate(self, edges: [Edge], scale: Size) -> Certificate {
+  proved require are_in_order(edges, @rows.size, @columns.size), 0 < scale <= max_scale
+  claim never panics
+  claim terminates
+  claim result.columns.size == @rows.size and are_edges(result.columns, edges)
+  claim result.row_prices.size == @rows.size and result.column_prices.size == @columns.size
+
   remainders = Set.of(@rows.map(row => row.price % scale))
   var cut: i128 = 0
   while cut < scale - 1 and remainders.has(cut) { cut += 1 }
@@ -132,5 +172,38 @@ fn Auction.certificate(self, edges: [Edge], scale: Size) -> Certificate {
     columns,
     row_prices: @rows.map(row => (row.price + (scale - 1 - cut)) / scale),
     column_prices: @columns.map(column => (column.price + cut) / scale),
+  }
+}
+
+// Only prices that are in range go to the check, so that its sums can't overflow.
+fn Certificate.can_be_used(self, edges: [Edge]) -> Bool {
+  proved require are_distinct_pairs(edges),
+    are_in_order(edges, @row_prices.size, @column_prices.size),
+    are_edges(@columns, edges)
+  proved require edges.size <= max_edges, max(@row_prices.size, @column_prices.size) < max_scale
+  claim never panics
+  claim if result { @adds_up(edges) }
+
+  are_in_range(@row_prices) and are_in_range(@column_prices) and @is_valid(edges)
+}
+
+fn are_in_range(prices: [i128]) -> Bool {
+  claim if result { prices.sum() <= prices.size * max_gain }
+
+  prices.all(price => 0 <= price <= max_gain)
+}
+
+spec fn Auction.is_between(self, row_count: Int, column_count: Int) -> Bool {
+  @rows.size == row_count
+    and @columns.size == column_count
+    and only_name(@rows, column_count)
+    and only_name(@columns, row_count)
+}
+
+// Each of their choices and partners is one of this many on the other side.
+spec fn only_name(bidders: [Bidder], count: Int) -> Bool {
+  every bidder in bidders {
+    (every choice in bidder.choices { choice.partner < count })
+      and if bidder.partner is some(partner) { partner < count }
   }
 }

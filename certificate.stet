@@ -6,9 +6,10 @@ type Certificate { columns: List<Size?>, row_prices: List<i128>, column_prices: 
 // If the prices cover every edge, no matching can gain more than their total, since it uses each
 // row and column at most once. So one that gains that much is the best.
 fn Certificate.is_valid(self, edges: [Edge]) -> Bool {
-  proved require are_distinct_pairs(edges)
+  proved require are_distinct_pairs(edges), @can_be_checked(edges)
+  claim never panics
   claim if result { is_best(edges, @columns) }
-  claim if @adds_up(edges) { result }
+  claim result == @adds_up(edges)
 
   if @columns.size != @row_prices.size or has_repeats(@columns, @column_prices.size) {
     return false
@@ -26,24 +27,29 @@ fn Certificate.is_valid(self, edges: [Edge]) -> Bool {
   }
 
   // No sum overflows on the way to its total.
-  prove if @adds_up(edges) {
-    (every n in 0..=edges.size {
-      0
-        <= edges[..n].sum(edge => if @columns[edge.row] == edge.column {
-          i128(edge.gain)
-        } else {
-          0
-        })
-        <= n * max_gain
-    })
-      and (every n in 0..=@row_prices.size { 0 <= @row_prices[..n].sum() <= @row_prices.sum() })
-      and (every n in 0..=@column_prices.size {
-        0 <= @column_prices[..n].sum() <= @column_prices.sum()
-      })
+  prove every n in 0..=edges.size {
+    0
+      <= edges[..n].sum(edge => if @columns[edge.row] == edge.column { i128(edge.gain) } else { 0 })
+      <= n * max_gain
+  }
+
+  prove every n in 0..=@row_prices.size { 0 <= @row_prices[..n].sum() <= @row_prices.sum() }
+  prove every n in 0..=@column_prices.size {
+    0 <= @column_prices[..n].sum() <= @column_prices.sum()
   }
 
   gain = edges.sum(edge => if @columns[edge.row] == edge.column { i128(edge.gain) } else { 0 })
   gain == @row_prices.sum() + @column_prices.sum()
+}
+
+// Every row and column that's named has a price, and none is so large that a sum would overflow.
+spec fn Certificate.can_be_checked(self, edges: [Edge]) -> Bool {
+  edges.size <= max_edges
+    and are_in_order(edges, @row_prices.size, @column_prices.size)
+    and are_edges(@columns, edges)
+    and (every price in @row_prices { price <= max_gain })
+    and (every price in @column_prices { price <= max_gain })
+    and @row_prices.sum() + @column_prices.sum() <= max_edges * max_gain
 }
 
 fn has_repeats(columns: [Size?], column_count: Size) -> Bool {

@@ -5,6 +5,10 @@
 // join one at a time, each by the chain of swaps with the least slack, which Dijkstra's algorithm
 // finds. A search only looks at the rows that compete with the one that's joining.
 //
+// If gains follow the row or the column, nearly all rows compete with each other, and that takes
+// quadratic time. auction.stet is quick there, though slow on long chains, so it's only the second
+// choice.
+//
 // The final prices go to the check in certificate.stet, which only passes the best matching. It's
 // proved that they always pass, in the terms of proofs/search.stet.
 
@@ -18,6 +22,12 @@ part proofs/prices, proofs/search
 // any weights whose total fits in an Int.
 pub const max_edges = (1 << 32) - 1
 const max_gain: i128 = 1 << 95
+
+// Searches seldom visit more than ten columns for each row. Once they've visited this many, an
+// auction is tried. Its rounds seldom take a hundred passes over the edges, unless it's the slower
+// way. These limits only decide which of the two finds the best matching.
+const visits_per_row = 64
+const auction_passes: u16 = 256
 
 pub type Gain = i128 where 0 < it <= max_gain
 
@@ -86,7 +96,9 @@ pub spec fn rises<T: Exact>(items: [T], key: fn(T) -> Int) -> Bool {
 }
 
 fn solve(row_count: Size, column_count: Size, edges: [Edge]) -> Certificate {
-  proved require are_distinct_pairs(edges), are_in_order(edges, row_count, column_count)
+  proved require are_distinct_pairs(edges),
+    are_in_order(edges, row_count, column_count),
+    edges.size <= max_edges
   claim never panics
   claim terminates
   claim result.columns.size == row_count
@@ -100,6 +112,7 @@ fn solve(row_count: Size, column_count: Size, edges: [Edge]) -> Certificate {
   var order = List.filled_by(row_count, row => row), rng = random.new(0)
   rng.shuffle(edit order)
   prove order.all_distinct(row => row) and every row in 0..row_count { order.has(row) }
+  var visits_left = visits_per_row * row_count
   for at, row in order {
     // These prices show that the matching is the best one of the rows that have joined.
     invariant solver.is_sound() and solver.is_settled_but_for(none)
@@ -107,6 +120,12 @@ fn solve(row_count: Size, column_count: Size, edges: [Edge]) -> Certificate {
     invariant every later in at..order.size { solver.has_yet_to_join(order[later]) }
 
     solver.join(row)
+    if visits_left > 0 {
+      visits_left -= solver.visited.size
+      if visits_left <= 0 {
+        if by_auction(row_count, column_count, edges, auction_passes) is some(sold) { return sold }
+      }
+    }
   }
 
   found = Certificate {

@@ -1,11 +1,11 @@
-// Checks that no ordinary way of forming groups makes the time grow with the square of their size.
+// Checks that ordinary groupings don't make the time grow with the square of the number of members.
 import random
 import regroup { Labeling, Regrouping }
 import tasks
 
 const member_count = 120_000
 
-// The slowest call takes about a second. One whose time grows with the square takes about a minute.
+// The slowest call takes about 2 s, or two minutes if its time grows with the square.
 const time_limit = 15s
 
 fn in_time(
@@ -30,7 +30,11 @@ fn try_sorting_into_tiers(edit rng: random.Rng) {
   members = List.filled_by(member_count, member => member)
   teams = Labeling<Int, Int>.new([]).regroup(in_groups_of(3, members), _ => 1, n => n).labeling
   tiers = in_groups_of(3, members.sorted_by(member => ratings[member]))
-  _ = in_time("teams into tiers", teams, tiers, ratings)
+  rising = in_time("teams into tiers", teams, tiers, ratings)
+  falling = in_time("teams into falling tiers", teams, tiers.reversed(), ratings)
+  if rising.moves.map(move => move.member) != falling.moves.map(move => move.member) {
+    panic("the order of the new groups decided who moves")
+  }
 }
 
 type Grouping = at_random | by_range | by_remainder | by_rating
