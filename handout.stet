@@ -31,6 +31,7 @@ fn hand_out<Label: Key + Copy + Owned, Member: Key + Copy + Owned>(
 
   claim if succeeds { identical(result.partition, old partition) }
   claim if succeeds { result.honors(pins) and result.retires_unused(before) }
+  claim if succeeds and leftovers is :reassign { result.reuses_first(before, pins) }
   claim if succeeds {
     every rival: Labeling<Label, Member> {
       if rival.labels.size == result.labels.size and rival.honors(pins) {
@@ -222,6 +223,9 @@ fn give_leftovers<Label: Key + Copy + Owned, Member: Key + Copy + Owned>(
 ) {
   proved require draft.labels.size == after.groups.size
   claim draft.only_adds(old draft, before.labels) and has_paired_empty_groups(draft, before, after)
+  claim if leftovers is :reassign {
+    draft.is_full() or every label in before.labels { draft.has_used(label) }
+  }
 
   // An empty group overlaps nothing, but one that's still there has to keep its label.
   var labels_of_empty = List<Label>()

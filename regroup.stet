@@ -70,6 +70,9 @@ pub fn Labeling.regroup(
     result.labeling.honors(pins) and result.labeling.retires_unused(self)
   }
 
+  // An owner that could be reassigned is never retired to make way for a fresh one.
+  claim if succeeds and leftovers is :reassign { result.labeling.reuses_first(self, pins) }
+
   claim if succeeds {
     result.kept_weight == @weight_kept_by(result.labeling, weight_of)
   }

@@ -13,6 +13,17 @@ pub spec fn Labeling.retires_unused(self, before: Labeling<Label, Member>) -> Bo
   }
 }
 
+// Either no earlier label is out of use, or no label is new unless a pin brought it in.
+pub spec fn Labeling.reuses_first(
+  self,
+  before: Labeling<Label, Member>,
+  pins: [Pin<Label>],
+) -> Bool {
+  (every label in before.labels { @labels.has(label) }) or every label in @labels {
+    before.labels.has(label) or any pin in pins { pin.label == label }
+  }
+}
+
 // Each member whose label changed is listed once, with both its labels, and nobody else is.
 pub spec fn are_the_moves<Label: Key + Copy + Owned, Member: Key + Copy + Owned>(
   moves: [Move<Label, Member>],

@@ -72,6 +72,13 @@ test "groups that stay empty keep their labels" {
     == ["blue", "red", "green"]
 }
 
+test "empty groups keep their labels when there are more or fewer of them" {
+  before = teams([team("red", []), team("green", [])])
+  expect before.regroup([[1], []], one_each, numbered).labeling.labels == ["new0", "red"]
+  expect before.regroup([[], [], []], one_each, numbered).labeling.labels
+    == ["red", "green", "new0"]
+}
+
 test "leftover labels retire, unless they're to be reassigned" {
   before = teams([team("red", [1, 2]), team("blue", [3]), team("green", [4])])
   groups: List<List<Int>> = [[5], [1, 2, 3, 4]]

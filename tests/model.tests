@@ -82,6 +82,39 @@ fn expect_no_label_on_strangers(
   }
 }
 
+// A group that has no pin and keeps no member gets a leftover label or a fresh one, in order.
+fn expect_right_spare_labels(
+  before: Labeling<Text, Int>,
+  after: Labeling<Text, Int>,
+  pins: [Pin<Text>],
+  leftovers: Leftovers,
+) {
+  var settled = pins.map(pin => pin.label)
+  for member in 0..member_count {
+    if before.label_of(member) is some(label) and after.label_of(member) == label {
+      settled.push(label)
+    }
+  }
+
+  for takes_any in [false, leftovers is :reassign] {
+    givers = unsettled(before, settled).filter(group => takes_any or group.members.is_empty())
+    takers = unsettled(after, settled).filter(group => takes_any or group.members.is_empty())
+    for at in 0..min(givers.size, takers.size) {
+      expect takers[at].label == givers[at].label
+      settled.push(givers[at].label)
+    }
+  }
+
+  used = before.labels + before.retired.keys() + settled
+  rest = unsettled(after, settled).map(group => group.label)
+  fresh = List.filled_by(used.size + rest.size, n => "new{n}").filter(label => not used.has(label))
+  expect rest == fresh[..rest.size]
+}
+
+fn unsettled(labeling: Labeling<Text, Int>, settled: [Text]) -> List<Group<Text, Int>> {
+  labeling.groups().filter(group => not settled.has(group.label))
+}
+
 fn expect_right_moves(before: [Group<Text, Int>], result: Regrouping<Text, Int>, weights: [Int]) {
   after = result.labeling.groups()
   var moves = List<Move<Text, Int>>(), joined = List<Int>(), left = List<Int>()
@@ -158,6 +191,7 @@ test "a run of regroupings agrees with the model" (seed: u64, leftovers: Leftove
     }
 
     if leftovers is :retire { expect_no_label_on_strangers(before, result.labeling, pins) }
+    expect_right_spare_labels(current, result.labeling, pins, leftovers)
     expect_right_moves(before, result, weights)
     expect_right_history(before, result, weights)
     current = result.labeling
@@ -188,13 +222,20 @@ test "groups that are only reordered keep every label" (seed: u64, leftovers: Le
   expect result.history.splits.is_empty() and result.history.merges.is_empty()
 }
 
-test "the order of the new groups doesn't decide who moves" (seed: u64) {
+test "the order of the new groups doesn't decide who moves" (seed: u64, leftovers: Leftovers) {
   var rng = random.new(seed)
   before = random_labeling(edit rng)
   weights = random_weights(edit rng)
   groups = random_groups(edit rng)
-  first = before.regroup(groups, member => weights[member], numbered)
-  second = before.regroup(shuffled(edit rng, groups), member => weights[member], numbered)
+  pins = random_pins(edit rng, before.labels + ["pinned"], groups.size)
+  first = before.regroup(groups, member => weights[member], numbered, pins, leftovers)
+
+  var places = List.filled_by(groups.size, at => at), reordered = copy groups
+  rng.shuffle(edit places)
+  for at, members in groups { reordered[places[at]] = members }
+  for edit members in reordered { rng.shuffle(edit members) }
+  repinned = pins.map(pin => Pin { label: pin.label, group: places[pin.group] })
+  second = before.regroup(reordered, member => weights[member], numbered, repinned, leftovers)
   expect first.moves.map(move => move.member) == second.moves.map(move => move.member)
 }
 
@@ -202,12 +243,15 @@ test "a pool of fresh labels only runs out if it's too small" (seed: u64, leftov
   var rng = random.new(seed)
   before = random_labeling(edit rng).regroup(random_groups(edit rng), _ => 1, numbered).labeling
   groups = random_groups(edit rng)
-  unlimited = before.regroup(groups, _ => 1, numbered, [], leftovers)
+  pins = random_pins(edit rng, before.labels + ["pinned"], groups.size)
+  unlimited = before.regroup(groups, _ => 1, numbered, pins, leftovers)
+  fresh = unlimited.history.created.filter(label => label != "pinned")
 
-  var pool = before.retired.keys() + before.labels + unlimited.history.created
-  expect before.regroup(groups, _ => 1, n => pool.get(n), [], leftovers) == unlimited
-  if not unlimited.history.created.is_empty() {
+  var pool =
+    before.retired.keys() + Set.of(before.labels + pins.map(pin => pin.label)).keys() + fresh
+  expect before.regroup(groups, _ => 1, n => pool.get(n), pins, leftovers) == unlimited
+  if not fresh.is_empty() {
     pool.pop()
-    expect before.regroup(groups, _ => 1, n => pool.get(n), [], leftovers) fails :out_of_labels
+    expect before.regroup(groups, _ => 1, n => pool.get(n), pins, leftovers) fails :out_of_labels
   }
 }
