@@ -6,7 +6,9 @@
 - **Where do new labels come from?** The caller supplies them, since the package can't invent an owner.
 - **How much has to move to count as a split or a merge?** Here one member is enough. Each part comes with its size and weight, so that a caller can ignore small ones.
 - **What if the groups are unchanged, but a pin moves a label?** The pin wins.
-- **Among labelings that keep the same weight and as many members, should the one that retires the fewest labels win?** Here it needn't. Red [1, 2, 3] and blue [4], regrouped as [1, 2, 4] and [3], become red and a fresh label, though blue and red would keep as much. With no fresh label left, that call is refused. `:reassign` avoids it.
+- **Among labelings that keep the same weight and as many members, should the one that retires the fewest labels win?** Here it needn't. Red [1, 2, 3] and blue [4], regrouped as [1, 2, 4] and [3], become red and a fresh label, though blue and red would keep as much. With no fresh label left, that call is refused, though it succeeds if blue is listed first. `:reassign` avoids it.
+- **Should restoring a labeling have to name its retired labels?** Here they default to none, as suits a first labeling. So a caller who saves only `groups()` can be given a retired label again. The alternative is to make that argument required.
+- **Should a bad weight be refused on a member who joins or leaves?** Here those members aren't weighed, so a caller needs no weight for one who has gone.
 
 ## Rules that must always hold
 1. Every new group gets one label, and no label goes to two groups.

@@ -23,13 +23,13 @@ fn main() {
 demo/main.stet hands delivery routes to drivers, with weights, a pin and the history. Run it with `stet run demo/main.stet`.
 
 ## The call
-Labels and members can be of any type that can be a Map's key. No member may be in two groups.
+Labels and members can be of any type that can be a Map's key, can be copied and borrows nothing. No member may be in two groups.
 
 | Argument of `regroup` | What it is |
 |-|-|
 | `groups` | The new groups, each a list of members. |
-| `weight_of` | Gives a member's weight, an Int of 0 or more. The total has to fit in an Int. When weights tie, the labeling that keeps more members wins. |
-| `fresh_label` | Offers labels for groups that get no old one, when called with 0, 1, 2 and so on. Those that are in use or retired are skipped. For a fixed pool, write `n => spare.get(n)`. |
+| `weight_of` | Gives a member's weight, an Int of 0 or more. It's only asked about members that are in both an old and a new group, and their total has to fit in an Int. When weights tie, the labeling that keeps more members wins. |
+| `fresh_label` | Offers labels for groups that get no old one, when called with 0, 1, 2 and so on. Those that are in use or retired are skipped, and one that's offered twice is refused. For a fixed pool, write `n => spare.get(n)`. |
 | `pins` (optional) | Each `Pin { label, group }` gives an old or a new label to the new group at that position. |
 | `leftovers` (optional) | An old label that can keep none of its members retires. With `:reassign`, which suits owners, it first goes to any group that has no label. |
 
@@ -43,27 +43,32 @@ Labels and members can be of any type that can be a Map's key. No member may be 
 
 Bad input fails with a `Problem`, such as `:duplicate_member(7)` or `:out_of_labels`. problem.stet lists them.
 
+When labelings tie on both weight and members, the order of the old groups and their members decides. The winner may need a fresh label that another wouldn't, so use `:reassign` if your pool is tight.
+
 **Start each regrouping from the last one's `labeling`,** since that's what remembers the retired labels. Between runs, save both `groups()` and `retired.keys()`, and restore them with `Labeling<Text, Int>.new(groups, retired)`, using your own types.
 
 ## Speed
 A million members in 100,000 groups take about 0.2 s when the new groups resemble the old ones. If the two are unrelated, that's about 1 s with equal weights, and 5 to 20 s with unequal ones. Ten million members in a million groups take about 4 s, or 35 s if unrelated. test/large.stet times several shapes.
 
+Many tiny, unrelated groups are slowest: a million members in groups of three can take a minute. Each call also takes about 0.5 s for every million labels that have been retired.
+
 ## What's proved
 Valid input gets a result.
 - `regroup` always ends, and never panics.
 - It succeeds if no member is listed twice, the weights are as described above, the pins can all be honored, and `fresh_label` has enough labels and repeats none. One for each new group, old label and retired label is always enough.
-- A repeated member, a bad weight or a pin that can't be honored is always refused. Any `Problem` from `regroup` or `Labeling.new` names a fault that the input really has. For `:out_of_labels`, that only means that `fresh_label` ran out short of the number above.
+- A repeated member or a pin that can't be honored is always refused. So is a bad weight, unless its member joins or leaves. Any `Problem` from `regroup` or `Labeling.new` names a fault that the input really has. For `:out_of_labels`, that only means that `fresh_label` ran out short of the number above.
 
 Every result keeps these rules.
 - The groups come back as they were given. Each has one label, and no label goes to two groups.
 - Every pin is honored.
 - An old label that no new group has is retired, and no later regrouping brings it back.
+- With `:reassign`, no label retires in a regrouping that takes a fresh one.
 - No other labeling that honors the pins keeps more weight in place, or the same weight and more members.
 - If the groups are unchanged apart from their order, and no pin says otherwise, every label stays, even on an empty group. Nobody moves, and no fresh label is needed.
 - `moves` lists exactly the members whose label changed, each once, with its weight and its old and new label. `joined`, `left` and the history's `retired` and `created` are exact too, with no repeats, and so is `kept_weight`.
 - The history lists each split and merge once, and none that didn't happen. Each has all its shares once, heaviest first, with their true sizes and weights.
 
-The search also checks its own answer on every call, and it's proved that the check always passes.
+The search also checks its own answer on every call, and it's proved that the check always passes. When the search is slow, an auction is tried. Its answer is only used if it passes that check, and otherwise the search carries on.
 
 ### Where the proofs stop
 - **Types.** They cover Text or Int labels with Text or Int members, u32 labels with tuples for members, and one record type used for both. Other types run the same code, and one more line in proved.stet has the prover try another pair.
@@ -74,7 +79,8 @@ The search also checks its own answer on every call, and it's proved that the ch
 ## What's only tested
 - That a pool with just enough fresh labels doesn't run out.
 - Which groups get leftover and fresh labels, and that a label only goes to strangers by a pin or with `:reassign`.
-- The order of the splits and merges, and of shares that weigh the same.
+- The order of the splits and merges, and that of two shares that weigh the same, the one with more members comes first.
 - That the order of the new groups doesn't decide who moves.
+- That the auction finds an answer, and that ordinary groupings are quick. Input that's slow for both the search and the auction can still take quadratic time or worse.
 
-tests/model.tests compares runs of random regroupings with a model that tries every labeling, and tests/wide.tests looks for a better labeling of up to 60 groups. test/large.stet regroups a million members, with equal, uneven and the largest weights. slow/importer.sh, which is run by hand, checks that another project can prove a claim from these.
+tests/model.tests compares runs of random regroupings with a model that tries every labeling, and tests/wide.tests looks for a better labeling of up to 60 groups. test/large.stet regroups a million members, with equal, uneven and the largest weights. test/growth.stet puts a time limit on regrouping between each pair of four ways to form groups. slow/importer.sh, which is run by hand, checks that another project can prove a claim from these.

@@ -93,3 +93,17 @@ test "an idle owner is reassigned before a fresh one is taken on" {
   after = before.regroup([[1, 2], [3], [4]], one_each, numbered, leftovers: :reassign)
   expect after.labeling.labels == ["red", "blue", "new0"]
 }
+
+test "reassigning needs no fresh label on a tie, whichever old group comes first" {
+  groups = [team("red", [1, 2, 3]), team("blue", [4])]
+  for before in [teams(groups), teams(groups.reversed())] {
+    after = before.regroup([[1, 2, 4], [3]], one_each, _ => none, leftovers: :reassign)
+    expect after.kept_weight == 2 and after.history.retired.is_empty()
+  }
+}
+
+test "members who join or leave aren't weighed" {
+  weights = Map<Int, Int>.of_pairs([(2, 5)])
+  after = teams([team("red", [1, 2])]).regroup([[2, 3]], member => weights[member], numbered)
+  expect after.kept_weight == 5
+}
