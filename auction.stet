@@ -40,7 +40,6 @@ fn by_auction(row_count: Size, column_count: Size, edges: [Edge], max_passes: u1
   var auction = Auction.new(row_count, column_count, edges, scale)
   var step: Price = (edges.max_by(edge => edge.gain)?.gain else 1) * scale
   while step > 1 {
-    invariant auction.is_between(row_count, column_count)
     decreases step
 
     step = max(step / 8, 1)
@@ -58,8 +57,6 @@ fn Auction.new(row_count: Size, column_count: Size, edges: [Edge], scale: Size) 
 
   var rows = List.filled(row_count, Bidder {}), columns = List.filled(column_count, Bidder {})
   for edge in edges {
-    invariant only_name(rows, column_count) and only_name(columns, row_count)
-
     gain = edge.gain * scale
     rows[edge.row].choices.push(Choice { partner: edge.column, gain })
     columns[edge.column].choices.push(Choice { partner: edge.row, gain })

@@ -297,6 +297,7 @@ fn give_fresh_labels<Label: Key + Copy + Owned, Member: Owned>(
     invariant every n, label in offered.keys() { fresh_label(n) == label and draft.has_used(label) }
 
     while draft.is_open(group) {
+      // Every label offered so far is in use or retired, which limits how many there can be.
       invariant every n, label in offered.keys() {
         fresh_label(n) == label and draft.has_used(label)
       }
