@@ -68,7 +68,19 @@ pub spec fn Labeling.count_kept_by(self, after: Labeling<Label, Member>) -> Int 
     .sum(member => if @label_of(member) == after.label_of(member) { 1 } else { 0 })
 }
 
-// The rival keeps less weight in place than the best does, or the same weight and no more members.
+// How many old labels keep at least one of their own members.
+pub spec fn Labeling.labels_kept_by(self, after: Labeling<Label, Member>) -> Int {
+  @labels.sum(label => if @keeps_a_member(label, after) { 1 } else { 0 })
+}
+
+pub spec fn Labeling.keeps_a_member(self, label: Label, after: Labeling<Label, Member>) -> Bool {
+  any member in @members_also_in(after) {
+    @label_of(member) == label and after.label_of(member) == label
+  }
+}
+
+// The rival keeps less weight in place than the best does, or the same weight and fewer members, or
+// the same of both and no more labels with a member of their own.
 pub spec fn Labeling.is_kept_no_better_by(
   self,
   rival: Labeling<Label, Member>,
@@ -77,8 +89,12 @@ pub spec fn Labeling.is_kept_no_better_by(
 ) -> Bool {
   rival_weight = @weight_kept_by(rival, weight_of)
   best_weight = @weight_kept_by(best, weight_of)
-  rival_weight < best_weight
-    or (rival_weight == best_weight and @count_kept_by(rival) <= @count_kept_by(best))
+  if rival_weight != best_weight { return rival_weight < best_weight }
+  if @count_kept_by(rival) != @count_kept_by(best) {
+    return @count_kept_by(rival) < @count_kept_by(best)
+  }
+
+  @labels_kept_by(rival) <= @labels_kept_by(best)
 }
 
 // The two have the same members with the same labels, whatever the order of their groups.

@@ -43,26 +43,28 @@ fn kept_by(label: Str, members: [Int], before: [Group<Text, Int>], weights: [Int
   (kept.sum(member => weights[member]), kept.size)
 }
 
-// Tries every way to label the groups from this position on.
+// Tries every way to label the groups from this position on. Returns the most weight that can stay,
+// then the most members, and then the most labels that keep a member of their own.
 fn most_kept(
   before: [Group<Text, Int>],
   groups: Groups,
   weights: [Int],
   pins: [Pin<Text>],
   chosen: List<Text>,
-) -> (Int, Int) {
-  members = groups.get(chosen.size) else return (0, 0)
+) -> (Int, Int, Int) {
+  members = groups.get(chosen.size) else return (0, 0, 0)
   var choices = before
     .map(group => group.label)
     .filter(label => not chosen.has(label) and not pins.any(pin => pin.label == label))
   choices.push("unused")
   if pins.first_where(pin => pin.group == chosen.size) is some(pin) { choices = [pin.label] }
 
-  var most = (0, 0)
+  var most = (0, 0, 0)
   for label in choices {
-    here = kept_by(label, members, before, weights)
+    (weight, count) = kept_by(label, members, before, weights)
     rest = most_kept(before, groups, weights, pins, chosen + [label])
-    if (here.0 + rest.0, here.1 + rest.1) > most { most = (here.0 + rest.0, here.1 + rest.1) }
+    total = (weight + rest.0, count + rest.1, Int(count > 0) + rest.2)
+    if total > most { most = total }
   }
 
   most
@@ -184,7 +186,7 @@ test "a run of regroupings agrees with the model" (seed: u64, leftovers: Leftove
     kept =
       result.labeling.groups().map(group => kept_by(group.label, group.members, before, weights))
     expect result.kept_weight == kept.sum(each => each.0)
-    expect (result.kept_weight, kept.sum(each => each.1))
+    expect (result.kept_weight, kept.sum(each => each.1), kept.count(each => each.1 > 0))
       == most_kept(before, groups, weights, pins, [])
     if leftovers is :reassign and pins.is_empty() {
       expect result.history.retired.is_empty() or result.history.created.is_empty()

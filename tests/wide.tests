@@ -45,6 +45,23 @@ fn grouped(members: [Member], count: Size, group_of: fn(Member) -> Int) -> List<
   groups
 }
 
+// Each one's label is its position.
+fn old_groups(members: [Member], count: Size) -> List<Group<Int, Int>> {
+  groups = grouped(members, count, member => member.from)
+  List.filled_by(count, at => Group { label: at, members: groups[at] })
+}
+
+// Some of their labels are new.
+fn random_pins(edit rng: Rng, group_count: Int) -> List<Pin<Int>> {
+  var labels = List.filled_by(most_groups, at => at), pins = List<Pin<Int>>()
+  rng.shuffle(edit labels)
+  for group in 0..group_count {
+    if rng.chance(0.1) { pins.push(Pin { label: labels[group], group }) }
+  }
+
+  pins
+}
+
 // `worth[a][b]` is what holder b would keep with the label of holder a. Every other labeling comes
 // from passing labels around rings of holders, so one is better only if some ring gains. This looks
 // for one by Bellman and Ford's method.
@@ -82,7 +99,10 @@ fn could_keep_more(members: [Member], after: Labeling<Int, Int>, pins: [Pin<Int>
   var worth = List.filled(held.size, List.filled(held.size, i128(0)))
   for member in members {
     holder = held.find(member.from) else panic("an old label is either in use or retired")
-    worth[holder][member.to] += (i128(member.weight) << 32) + 1
+
+    // A unit of weight is worth more than all the members, and a member more than all the labels.
+    if worth[holder][member.to] == 0 { worth[holder][member.to] = 1 }
+    worth[holder][member.to] += (i128(member.weight) << 32) + most_groups + 1
   }
 
   holders = List.filled_by(held.size, at => at).filter(at => not pins.any(pin => pin.group == at))
@@ -96,19 +116,8 @@ test "many groups get labels that no exchange improves" (seed: u64, leftovers: L
       old_count = 1 + rng.below(most_groups)
       new_count = 1 + rng.below(most_groups)
       members = random_members(edit rng, old_count, new_count, shape, weights)
-      old_groups = grouped(members, old_count, member => member.from)
-      before = Labeling<Int, Int>.new(List.filled_by(old_count, at => Group {
-        label: at,
-        members: old_groups[at],
-      }))
-
-      // Some of these labels are new.
-      var labels = List.filled_by(most_groups, at => at), pins = List<Pin<Int>>()
-      rng.shuffle(edit labels)
-      for group in 0..new_count {
-        if rng.chance(0.1) { pins.push(Pin { label: labels[group], group }) }
-      }
-
+      before = Labeling<Int, Int>.new(old_groups(members, old_count))
+      pins = random_pins(edit rng, new_count)
       groups = grouped(members, new_count, member => member.to)
       result = before.regroup(groups, id => members[id].weight, n => n, pins, leftovers)
       expect not could_keep_more(members, result.labeling, pins)
@@ -116,6 +125,64 @@ test "many groups get labels that no exchange improves" (seed: u64, leftovers: L
       kept = members.filter(member => result.labeling.labels[member.to] == member.from)
       expect result.kept_weight == kept.sum(member => member.weight)
       expect result.moves.size == members.size - kept.size
+    }
+  }
+}
+
+// Lists the old groups, the new groups and all their members in a random order, and regroups them.
+// Returns how many labels retire and how many are created, or none if the fresh ones run out.
+fn turnover_in_any_order(
+  edit rng: Rng,
+  members: [Member],
+  group_counts: (Size, Size),
+  pins: [Pin<Int>],
+  leftovers: Leftovers,
+  fresh_count: Int,
+) -> (Int, Int)? {
+  var before = old_groups(members, group_counts.0)
+  rng.shuffle(edit before)
+  for edit group in before { rng.shuffle(edit group.members) }
+
+  var places = List.filled_by(group_counts.1, at => at)
+  rng.shuffle(edit places)
+  var groups = grouped(members, places.size, member => places[member.to])
+  for edit group in groups { rng.shuffle(edit group) }
+
+  result = Labeling<Int, Int>.new(before).regroup(
+    groups,
+    id => members[id].weight,
+    n => if n < fresh_count { most_groups + n } else { none },
+    pins.map(pin => Pin { label: pin.label, group: places[pin.group] }),
+    leftovers,
+  ) catch :out_of_labels {
+    return none
+  }
+
+  (result.history.retired.size, result.history.created.size)
+}
+
+test "no order decides how many labels retire or are needed" (seed: u64, leftovers: Leftovers) {
+  var rng = random.new(seed)
+  for shape in Shape.all {
+    for weights in Weights.all {
+      counts = (Size(1 + rng.below(most_groups)), Size(1 + rng.below(most_groups)))
+      members = random_members(edit rng, counts.0, counts.1, shape, weights)
+      pins = random_pins(edit rng, counts.1)
+      (retired, created) = turnover_in_any_order(
+        edit rng,
+        members,
+        counts,
+        pins,
+        leftovers,
+        counts.1,
+      ) else panic("there's a fresh label for every group")
+
+      needed = created - pins.count(pin => pin.label >= counts.0)
+      expect turnover_in_any_order(edit rng, members, counts, pins, leftovers, needed)
+        == (retired, created)
+      if needed > 0 {
+        expect turnover_in_any_order(edit rng, members, counts, pins, leftovers, needed - 1) is none
+      }
     }
   }
 }
