@@ -8,7 +8,7 @@ type Certificate { columns: List<Size?>, row_prices: List<i128>, column_prices: 
 fn Certificate.is_valid(self, edges: [Edge]) -> Bool {
   proved require are_distinct_pairs(edges), @can_be_checked(edges)
   claim never panics
-  claim if result { is_best(edges, @columns) }
+  claim if result { gains_most(edges, @columns) }
   claim result == @adds_up(edges)
 
   if @columns.size != @row_prices.size or has_repeats(@columns, @column_prices.size) {
@@ -23,7 +23,7 @@ fn Certificate.is_valid(self, edges: [Edge]) -> Bool {
       total_gain(edges, other) <= @row_prices.sum() + @column_prices.sum()
     }
   } by {
-    prices_bound_gain(edges, other, @row_prices, @column_prices)
+    prices_bound_gain(edges, other, @row_prices, @column_prices, 0)
   }
 
   // No sum overflows on the way to its total.
@@ -71,10 +71,11 @@ fn is_covered(edge: Edge, row_prices: [i128], column_prices: [i128]) -> Bool {
   edge.gain <= row_prices[edge.row] + column_prices[edge.column]
 }
 
-spec fn covers(row_prices: [Int], column_prices: [Int], edge: Edge) -> Bool {
+// The check gives no bonus. The proof that ties are broken gives each pair a bonus of 1.
+spec fn covers(row_prices: [Int], column_prices: [Int], edge: Edge, bonus: Int) -> Bool {
   edge.row < row_prices.size
     and edge.column < column_prices.size
-    and edge.gain <= row_prices[edge.row] + column_prices[edge.column]
+    and edge.gain + bonus <= row_prices[edge.row] + column_prices[edge.column]
 }
 
 // Each edge that's used spends the prices of its ends, which no other edge that's used needs.
@@ -83,15 +84,17 @@ proof fn prices_bound_gain(
   columns: [Size?],
   row_prices: [Int],
   column_prices: [Int],
+  bonus: Int,
 ) {
   require are_distinct_pairs(edges), is_matching(columns)
   require every price in row_prices { price >= 0 }
   require every price in column_prices { price >= 0 }
   require every edge in edges {
-    if is_used(edge, columns) { covers(row_prices, column_prices, edge) }
+    if is_used(edge, columns) { covers(row_prices, column_prices, edge, bonus) }
   }
 
-  claim total_gain(edges, columns) <= row_prices.sum() + column_prices.sum()
+  claim total_gain(edges, columns) + bonus * pair_count(edges, columns)
+    <= row_prices.sum() + column_prices.sum()
   decreases edges.size
 
   last = edges.last() else return
@@ -102,8 +105,9 @@ proof fn prices_bound_gain(
       columns,
       row_prices.with_item_at(last.row, 0),
       column_prices.with_item_at(last.column, 0),
+      bonus,
     )
   } else {
-    prices_bound_gain(rest, columns, row_prices, column_prices)
+    prices_bound_gain(rest, columns, row_prices, column_prices, bonus)
   }
 }

@@ -105,7 +105,8 @@ fn give_pinned_labels<Label: Key + Copy + Owned, Member: Owned>(
   }
 }
 
-// Matches the old labels and the new groups that the pins left free.
+// Matches the old labels and the new groups that the pins left free. Each pair is a label that
+// keeps a member, so of the matchings that gain the most, the one with the most pairs is wanted.
 fn give_best_matches<Label: Key + Copy + Owned>(
   edit draft: Draft<Label>,
   old_labels: [Label],
@@ -192,6 +193,10 @@ fn free_edges<Label: Key + Copy + Owned>(
     invariant every columns: List<Size?> {
       matching.total_gain(edges, columns)
         == free_gain(draft, old_labels, overlaps[..at], columns, survivor_count + 1)
+    }
+
+    invariant every columns: List<Size?> {
+      matching.pair_count(edges, columns) == free_pairs(draft, old_labels, overlaps[..at], columns)
     }
 
     if draft.is_open(overlap.to) and draft.is_free(old_labels[overlap.from]) {

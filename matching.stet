@@ -10,13 +10,14 @@
 // choice.
 //
 // The final prices go to the check in certificate.stet, which only passes the best matching. It's
-// proved that they always pass, in the terms of proofs/search.stet.
+// proved that they always pass, in the terms of proofs/search.stet. Then ties.stet adds all the
+// pairs that it can without losing any gain.
 
 import random
 import ./frontier { Frontier, Visit }
 
-part auction, certificate
-part proofs/prices, proofs/search
+part auction, certificate, ties
+part proofs/chains, proofs/prices, proofs/search
 
 // Within these limits no total overflows. They allow for all the members that a Map can hold, with
 // any weights whose total fits in an Int.
@@ -34,7 +35,8 @@ pub type Gain = i128 where 0 < it <= max_gain
 pub data Edge { row: Size, column: Size, gain: Gain }
 
 // Returns the column of each row, or none for a row that's best left out. The edges have to be in
-// order of their rows. Ties depend on that order, and never on how the columns are numbered.
+// order of their rows. A tie on both gain and pairs depends on that order, and never on how the
+// columns are numbered.
 pub fn best_matching(row_count: Size, column_count: Size, edges: [Edge]) -> List<Size?> {
   proved require are_distinct_pairs(edges),
     are_in_order(edges, row_count, column_count),
@@ -49,10 +51,23 @@ pub fn best_matching(row_count: Size, column_count: Size, edges: [Edge]) -> List
     panic("the search ends with prices that show its matching is best")
   }
 
-  found.columns
+  with_most_pairs(found, edges)
 }
 
 pub spec fn is_best(edges: [Edge], columns: [Size?]) -> Bool {
+  is_matching(columns) and every other: List<Size?> {
+    if is_matching(other) { is_no_better(edges, other, columns) }
+  }
+}
+
+// The other matching gains less, or as much with no more pairs.
+pub spec fn is_no_better(edges: [Edge], other: [Size?], columns: [Size?]) -> Bool {
+  total_gain(edges, other) < total_gain(edges, columns)
+    or (total_gain(edges, other) == total_gain(edges, columns)
+      and pair_count(edges, other) <= pair_count(edges, columns))
+}
+
+spec fn gains_most(edges: [Edge], columns: [Size?]) -> Bool {
   is_matching(columns) and every other: List<Size?> {
     if is_matching(other) { total_gain(edges, other) <= total_gain(edges, columns) }
   }
@@ -73,6 +88,10 @@ pub spec fn are_edges(columns: [Size?], edges: [Edge]) -> Bool {
 
 pub spec fn total_gain(edges: [Edge], columns: [Size?]) -> Int {
   edges.sum(edge => if is_used(edge, columns) { edge.gain } else { 0 })
+}
+
+pub spec fn pair_count(edges: [Edge], columns: [Size?]) -> Int {
+  edges.sum(edge => if is_used(edge, columns) { 1 } else { 0 })
 }
 
 pub spec fn is_used(edge: Edge, columns: [Size?]) -> Bool {

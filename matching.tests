@@ -23,23 +23,26 @@ test solved {
   [[3], [4]]                        => [none, 0]
   [[5, 4], [4, 0]]                  => [1, 0]     // Taking the largest gain first would be wrong.
   [[9, 4], [4, 0]]                  => [0, none]  // So would matching as many rows as possible.
+  [[8, 4], [4, 0]]                  => [1, 0]     // But that breaks a tie.
   [[3, 2, 0], [0, 3, 2], [3, 0, 0]] => [1, 2, 0]
 }
 
-// Tries every way to give out the columns that aren't taken.
-fn most_gain(grid: [List<Int>], taken: [Int]) -> Int {
-  gains = grid.first() else return 0
+// Tries every way to give out the columns that aren't taken. Returns the most gain, and the most
+// pairs that have it.
+fn most_gain(grid: [List<Int>], taken: [Int]) -> (Int, Int) {
+  gains = grid.first() else return (0, 0)
   var most = most_gain(grid[1..], taken)
   for column, gain in gains {
     if gain > 0 and not taken.has(column) {
-      most = max(most, gain + most_gain(grid[1..], taken + [column]))
+      (rest, pairs) = most_gain(grid[1..], taken + [column])
+      if (gain + rest, 1 + pairs) > most { most = (gain + rest, 1 + pairs) }
     }
   }
 
   most
 }
 
-test "no matching gains more" (seed: u64) {
+test "no matching gains more, or as much with more pairs" (seed: u64) {
   var rng = random.new(seed)
   for limit in [2, 4, 1000] {
     column_count = rng.below(6)
@@ -51,7 +54,7 @@ test "no matching gains more" (seed: u64) {
       total += grid[row][column]
     }
 
-    expect total == most_gain(grid, [])
+    expect (total, taken.size) == most_gain(grid, [])
   }
 }
 
@@ -83,6 +86,21 @@ test accepts {
   [1, 0], [5, 4], [0, -1]   => false  // A price is negative.
 }
 
+// Each row but the last could have its own column or the next one, and the last only has column 0.
+test "no length of chain gives up a unit of gain for one more pair" {
+  count = each(2, 3, 1000)
+  for extra in [0, 1] {
+    var edges = List<Edge>()
+    for row in 0..count - 1 {
+      edges.push(Edge { row, column: row, gain: if row == 0 { 2 + extra } else { 1 } })
+      edges.push(Edge { row, column: row + 1, gain: 1 })
+    }
+
+    edges.push(Edge { row: count - 1, column: 0, gain: 1 })
+    expect best_matching(count, count, edges).count(found => found is none) == extra
+  }
+}
+
 // Gains that tie, that differ only slightly, that follow the column, and that are the largest.
 fn random_edges(edit rng: random.Rng, row_count: Size, column_count: Size) -> List<Edge> {
   kind = rng.below(5)
@@ -105,8 +123,9 @@ fn random_edges(edit rng: random.Rng, row_count: Size, column_count: Size) -> Li
   edges
 }
 
-fn gain_from(edges: [Edge], columns: [Size?]) -> i128 {
-  edges.filter(edge => columns[edge.row] == edge.column).sum(edge => i128(edge.gain))
+fn gain_and_pairs(edges: [Edge], columns: [Size?]) -> (i128, Int) {
+  used = edges.filter(edge => columns[edge.row] == edge.column)
+  (used.sum(edge => i128(edge.gain)), used.size)
 }
 
 test "an auction gains as much as the search, however the columns are numbered" (seed: u64) {
@@ -116,14 +135,17 @@ test "an auction gains as much as the search, however the columns are numbered" 
     column_count = rng.below(limit)
     edges = random_edges(edit rng, row_count, column_count)
     found = by_auction(row_count, column_count, edges, 1000) else panic("it gave up")
-    expect gain_from(edges, found.columns)
-      == gain_from(edges, best_matching(row_count, column_count, edges))
+    best = gain_and_pairs(edges, best_matching(row_count, column_count, edges))
+    expect gain_and_pairs(edges, found.columns).0 == best.0
+    expect gain_and_pairs(edges, with_most_pairs(found, edges)) == best
 
     var numbers = List.filled_by(column_count, column => Size(column))
     rng.shuffle(edit numbers)
     renumbered = edges.map(edge => Edge { ..edge, column: numbers[edge.column] })
     again = by_auction(row_count, column_count, renumbered, 1000) else panic("it gave up")
     expect again.columns == found.columns.map(column => column.map(at => numbers[at]))
+    expect with_most_pairs(again, renumbered)
+      == with_most_pairs(found, edges).map(column => column.map(at => numbers[at]))
   }
 }
 

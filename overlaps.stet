@@ -211,6 +211,15 @@ spec fn count_in_place<Label: Key + Copy + Owned>(
   })
 }
 
+// Each label that keeps any members has just one overlap that stays.
+spec fn labels_in_place<Label: Key + Copy + Owned>(
+  overlaps: [Overlap],
+  old_labels: [Label],
+  labels: [Label],
+) -> Int {
+  overlaps.sum(overlap => if stays(overlap.from, overlap.to, old_labels, labels) { 1 } else { 0 })
+}
+
 fn kept_weight_of<Label: Key + Copy + Owned>(
   overlaps: [Overlap],
   old_labels: [Label],

@@ -30,8 +30,8 @@ pub data Regrouping<Label: Key + Copy + Owned, Member: Key + Copy + Owned> {
   history: History<Label>,
 }
 
-// Labels new groups so as to keep the most weight in place that the pins allow, and among the ways
-// to do that, the most members.
+// Labels new groups so as to keep the most weight in place that the pins allow. Among the ways to
+// do that, it keeps the most members, and then leaves the most labels with a member of their own.
 //
 // `weight_of` is only asked about members that are in both an old group and a new one.
 //
@@ -77,7 +77,8 @@ pub fn Labeling.regroup(
     result.kept_weight == @weight_kept_by(result.labeling, weight_of)
   }
 
-  // No other labeling of these groups that honors the pins keeps more in place.
+  // No other labeling of these groups that honors the pins keeps more weight, members or labels in
+  // place, in that order.
   claim if succeeds {
     every rival: Labeling<Label, Member> {
       if rival.partition.groups == old groups and rival.honors(pins) {

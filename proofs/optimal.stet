@@ -53,9 +53,13 @@ proof fn no_matching_gains_more<Label: Key + Copy + Owned>(
   require scale == overlaps.sum(overlap => overlap.count) + 1
   claim free_gain(pinned, old_labels, overlaps, other, scale)
     <= free_gain(pinned, old_labels, overlaps, columns, scale)
+  claim free_gain(pinned, old_labels, overlaps, other, scale)
+      < free_gain(pinned, old_labels, overlaps, columns, scale)
+    or free_pairs(pinned, old_labels, overlaps, other)
+      <= free_pairs(pinned, old_labels, overlaps, columns)
 
   // The search compares matchings by their edges, which gain what the free overlaps do.
-  prove matching.total_gain(edges, other) <= matching.total_gain(edges, columns)
+  prove matching.is_no_better(edges, other, columns)
     and matching.total_gain(edges, other) == free_gain(pinned, old_labels, overlaps, other, scale)
     and matching.total_gain(edges, columns)
       == free_gain(pinned, old_labels, overlaps, columns, scale)
@@ -114,6 +118,10 @@ proof fn gain_follows_free_gain<Label: Key + Copy + Owned>(
       - free_gain(pinned, old_labels, overlaps, rival_columns, scale)
     <= gain_in_place(overlaps, old_labels, labels, scale)
       - free_gain(pinned, old_labels, overlaps, columns, scale)
+  claim labels_in_place(overlaps, old_labels, rival)
+      - free_pairs(pinned, old_labels, overlaps, rival_columns)
+    <= labels_in_place(overlaps, old_labels, labels)
+      - free_pairs(pinned, old_labels, overlaps, columns)
   decreases overlaps.size
 
   if not overlaps.is_empty() {
@@ -149,8 +157,13 @@ spec fn are_free_edges<Label: Key + Copy + Owned>(
   overlaps: [Overlap],
 ) -> Bool {
   every columns: List<Size?> {
-    matching.total_gain(edges, columns)
-      == free_gain(draft, old_labels, overlaps, columns, overlaps.sum(overlap => overlap.count) + 1)
+    matching.total_gain(edges, columns) == free_gain(
+      draft,
+      old_labels,
+      overlaps,
+      columns,
+      overlaps.sum(overlap => overlap.count) + 1,
+    ) and matching.pair_count(edges, columns) == free_pairs(draft, old_labels, overlaps, columns)
   }
 }
 
@@ -180,6 +193,21 @@ spec fn free_gain<Label: Key + Copy + Owned>(
   )
 }
 
+spec fn free_pairs<Label: Key + Copy + Owned>(
+  draft: Draft<Label>,
+  old_labels: [Label],
+  overlaps: [Overlap],
+  columns: [Size?],
+) -> Int {
+  overlaps.sum(
+    overlap => if overlap.is_free_in(draft, old_labels) and overlap.is_matched_by(columns) {
+      1
+    } else {
+      0
+    }
+  )
+}
+
 spec fn Overlap.is_free_in<Label: Key + Copy + Owned>(
   self,
   draft: Draft<Label>,
@@ -202,7 +230,7 @@ spec fn are_between(overlaps: [Overlap], old_count: Int, new_count: Int) -> Bool
   every overlap in overlaps { overlap.from < old_count and overlap.to < new_count }
 }
 
-// Whether a rival keeps less weight than these labels do, or the same weight and no more members.
+// Whether a rival does no better than these labels on weight, then members, then labels kept.
 spec fn keeps_no_more<Label: Key + Copy + Owned>(
   overlaps: [Overlap],
   old_labels: [Label],
@@ -211,8 +239,9 @@ spec fn keeps_no_more<Label: Key + Copy + Owned>(
 ) -> Bool {
   rival_weight = weight_in_place(overlaps, old_labels, rival)
   weight = weight_in_place(overlaps, old_labels, labels)
-  rival_weight < weight
-    or (rival_weight == weight
-      and count_in_place(overlaps, old_labels, rival)
-        <= count_in_place(overlaps, old_labels, labels))
+  rival_count = count_in_place(overlaps, old_labels, rival)
+  count = count_in_place(overlaps, old_labels, labels)
+  if rival_weight != weight { return rival_weight < weight }
+  if rival_count != count { return rival_count < count }
+  labels_in_place(overlaps, old_labels, rival) <= labels_in_place(overlaps, old_labels, labels)
 }

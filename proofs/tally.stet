@@ -18,6 +18,9 @@ proof fn overlaps_measure_kept<Label: Key + Copy + Owned, Member: Key + Copy + O
   claim before.weight_kept_by(after, weight_of)
     == weight_in_place(overlaps, before.labels, after.labels)
   claim before.count_kept_by(after) == count_in_place(overlaps, before.labels, after.labels)
+  claim before.labels_kept_by(after) == labels_in_place(overlaps, before.labels, after.labels) by {
+    overlaps_count_labels(before, after, survivors, overlaps)
+  }
 
   prove every survivor in survivors {
     stays(survivor.from, survivor.to, before.labels, after.labels)
@@ -80,6 +83,73 @@ proof fn overlaps_measure_kept<Label: Key + Copy + Owned, Member: Key + Copy + O
     overlap => overlap.count,
     _ => 1,
   )
+}
+
+proof fn overlaps_count_labels<Label: Key + Copy + Owned, Member: Key + Copy + Owned>(
+  before: Labeling<Label, Member>,
+  after: Labeling<Label, Member>,
+  survivors: [Survivor<Member>],
+  overlaps: [Overlap],
+) {
+  require survivors.map(survivor => survivor.member) == before.members_also_in(after)
+  require are_placed(survivors, before.partition, after.partition)
+  require are_distinct_overlaps(overlaps), are_totals(overlaps, survivors)
+  claim before.labels_kept_by(after) == labels_in_place(overlaps, before.labels, after.labels)
+
+  prove every survivor in survivors {
+    before.label_of(survivor.member) == before.labels.get(survivor.from)
+      and after.label_of(survivor.member) == after.labels.get(survivor.to)
+  }
+
+  prove every label in before.labels {
+    before.keeps_a_member(label, after) == any survivor in survivors {
+      before.labels.get(survivor.from) == label and after.labels.get(survivor.to) == label
+    }
+  }
+
+  prove every label in before.labels {
+    before.keeps_a_member(label, after)
+      == any overlap in overlaps { overlap.keeps(label, before.labels, after.labels) }
+  }
+
+  prove every label in before.labels {
+    (if before.keeps_a_member(label, after) { 1 } else { 0 })
+      == overlaps.sum(overlap => if overlap.keeps(label, before.labels, after.labels) {
+        1
+      } else {
+        0
+      })
+  } by {
+    one_overlap_keeps(label, overlaps, before.labels, after.labels)
+  }
+
+  sum_by_rows_or_columns(
+    before.labels,
+    overlaps,
+    (label, overlap) => if overlap.keeps(label, before.labels, after.labels) { 1 } else { 0 },
+    label => if before.keeps_a_member(label, after) { 1 } else { 0 },
+    overlap => if stays(overlap.from, overlap.to, before.labels, after.labels) { 1 } else { 0 },
+  )
+}
+
+proof fn one_overlap_keeps<Label: Key + Copy + Owned>(
+  label: Label,
+  overlaps: [Overlap],
+  old_labels: [Label],
+  labels: [Label],
+) {
+  require are_distinct_overlaps(overlaps), are_distinct(old_labels), are_distinct(labels)
+  claim overlaps.sum(overlap => if overlap.keeps(label, old_labels, labels) { 1 } else { 0 })
+    == if any overlap in overlaps { overlap.keeps(label, old_labels, labels) } { 1 } else { 0 }
+}
+
+spec fn Overlap.keeps<Label: Key + Copy + Owned>(
+  self,
+  label: Label,
+  old_labels: [Label],
+  labels: [Label],
+) -> Bool {
+  old_labels.get(@from) == label and labels.get(@to) == label
 }
 
 proof fn sum_by_overlaps<Label: Key + Copy + Owned, Member>(
