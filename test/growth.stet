@@ -37,6 +37,24 @@ fn try_sorting_into_tiers(edit rng: random.Rng) {
   }
 }
 
+// With equal weights, this leaves thousands of ties.
+fn try_scattering_teams(edit rng: random.Rng, chance: F64) {
+  members = List.filled_by(member_count, member => member)
+  teams = Labeling<Int, Int>.new([]).regroup(in_groups_of(4, members), _ => 1, n => n).labeling
+  var groups = List.filled(teams.labels.size, List<Int>())
+  for member in members {
+    groups[if rng.chance(chance) { rng.below(groups.size) } else { member / 4 }].push(member)
+  }
+
+  name = "teams scattered with a chance of {chance}"
+  weights = List.filled(member_count, 1)
+  forward = in_time(name, teams, groups, weights)
+  backward = in_time(name, Labeling<Int, Int>.new(teams.groups().reversed()), groups, weights)
+  if forward.history.retired.size != backward.history.retired.size {
+    panic("the order of the old groups decided how many labels retire")
+  }
+}
+
 type Grouping = at_random | by_range | by_remainder | by_rating
 
 fn grouped(
@@ -77,4 +95,5 @@ fn main() {
   }
 
   try_sorting_into_tiers(edit rng)
+  for chance in [0.5, 0.7, 0.9] { try_scattering_teams(edit rng, chance) }
 }

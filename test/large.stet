@@ -67,6 +67,32 @@ fn try_shapes(edit rng: random.Rng, group_count: Size, weights: [Int]) {
   _ = timed("unrelated", before, weights, grouped(group_count, _ => rng.below(group_count)))
 }
 
+// In a ring, each old group sends one member on to the next place. The first keeps two where they
+// are, the last none, and the others one. So as many members stay if the last label retires as if
+// all the labels move along.
+fn try_tied_rings(length: Size, weight: Int) {
+  group_count = member_count / 2
+  next = List.filled_by(group_count, at => at - at % length + (at + 1) % length)
+  groups = grouped(group_count, member => {
+    if member % (2 * length) == 2 * length - 1 { next[member / 2] } else { member / 2 }
+  })
+
+  before = Labeling<Int, Int>.new([]).regroup(groups, _ => 1, n => n).labeling
+  result = timed(
+    "rings of {length}, with weights of {weight}",
+    before,
+    List.filled(member_count, weight),
+    grouped(group_count, member => {
+      is_last = member / 2 % length == length - 1
+      if is_last or member % 2 == 1 { next[member / 2] } else { member / 2 }
+    }),
+  )
+
+  for label, place in next {
+    if result.labeling.labels[place] != label { panic("a label retired over a tie") }
+  }
+}
+
 fn main() {
   var rng = random.new(1)
   heaviest = Int.max_value() / member_count
@@ -78,5 +104,10 @@ fn main() {
       Console.print("{group_count} groups, with weights from {least} to {most}")
       try_shapes(edit rng, group_count, weights)
     }
+  }
+
+  Console.print("{member_count / 2} groups that tie")
+  for length in [2, 1_000, member_count / 2] {
+    for weight in [0, heaviest] { try_tied_rings(length, weight) }
   }
 }
