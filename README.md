@@ -28,7 +28,7 @@ Labels and members can be of any type that can be a Map's key, can be copied and
 | Argument of `regroup` | What it is |
 |-|-|
 | `groups` | The new groups, each a list of members. |
-| `weight_of` | Gives a member's weight, an Int of 0 or more. It's only asked about members that are in both an old and a new group, and their total has to fit in an Int. When weights tie, the labeling that keeps more members wins. |
+| `weight_of` | Gives a member's weight, an Int of 0 or more. It's only asked about members that are in both an old and a new group, and their total has to fit in an Int. |
 | `fresh_label` | Offers labels for groups that get no old one, when called with 0, 1, 2 and so on. Those that are in use or retired are skipped, and one that's offered twice is refused. For a fixed pool, write `n => spare.get(n)`. |
 | `pins` (optional) | Each `Pin { label, group }` gives an old or a new label to the new group at that position. |
 | `leftovers` (optional) | An old label that can keep none of its members retires. With `:reassign`, which suits owners, it first goes to any group that has no label. |
@@ -43,14 +43,14 @@ Labels and members can be of any type that can be a Map's key, can be copied and
 
 Bad input fails with a `Problem`, such as `:duplicate_member(7)` or `:out_of_labels`. problem.stet lists them.
 
-When labelings tie on both weight and members, the order of the old groups and their members decides. The winner may need a fresh label that another wouldn't, so use `:reassign` if your pool is tight.
+Of the labelings that honor the pins, the best keeps the most weight in place, then the most members, and then leaves the most old labels with at least one of their own members, even one that weighs 0. That holds with `:reassign` too. If a tie is left, the order of the old groups and their members decides it. But no order decides how many labels retire, or how many fresh ones are needed.
 
 **Start each regrouping from the last one's `labeling`,** since that's what remembers the retired labels. Between runs, save both `groups()` and `retired.keys()`, and restore them with `Labeling<Text, Int>.new(groups, retired)`, using your own types.
 
 ## Speed
 A million members in 100,000 groups take about 0.2 s when the new groups resemble the old ones. If the two are unrelated, that's about 1 s with equal weights, and 5 to 20 s with unequal ones. Ten million members in a million groups take about 4 s, or 35 s if unrelated. test/large.stet times several shapes.
 
-Many tiny, unrelated groups are slowest: a million members in groups of three can take a minute. Each call also takes about 0.5 s for every million labels that have been retired.
+Many tiny, unrelated groups are slowest: a million members in groups of three can take a minute. Breaking ties seldom adds more than 0.3 s to a million members, but can add a few seconds if hundreds of labels all tie for the same groups. Each call also takes about 0.5 s for every million labels that have been retired.
 
 ## What's proved
 Valid input gets a result.
@@ -63,7 +63,7 @@ Every result keeps these rules.
 - Every pin is honored.
 - An old label that no new group has is retired, and no later regrouping brings it back.
 - With `:reassign`, no label retires in a regrouping that takes a fresh one.
-- No other labeling that honors the pins keeps more weight in place, or the same weight and more members.
+- No other labeling that honors the pins keeps more weight in place, or the same weight and more members, or the same of both and more old labels with a member of their own.
 - If the groups are unchanged apart from their order, and no pin says otherwise, every label stays, even on an empty group. Nobody moves, and no fresh label is needed.
 - `moves` lists exactly the members whose label changed, each once, with its weight and its old and new label. `joined`, `left` and the history's `retired` and `created` are exact too, with no repeats, and so is `kept_weight`.
 - The history lists each split and merge once, and none that didn't happen. Each has all its shares once, heaviest first, with their true sizes and weights.
@@ -81,6 +81,7 @@ The search also checks its own answer on every call, and it's proved that the ch
 - Which groups get leftover and fresh labels, and that a label only goes to strangers by a pin or with `:reassign`.
 - The order of the splits and merges, and that of two shares that weigh the same, the one with more members comes first.
 - That the order of the new groups doesn't decide who moves.
+- That no order of groups or members decides how many labels retire, how many fresh ones are taken, or whether they run out.
 - That the auction finds an answer, and that ordinary groupings are quick. Input that's slow for both the search and the auction can still take quadratic time or worse.
 
-tests/model.tests compares runs of random regroupings with a model that tries every labeling, and tests/wide.tests looks for a better labeling of up to 60 groups. test/large.stet regroups a million members, with equal, uneven and the largest weights. test/growth.stet puts a time limit on regrouping between each pair of four ways to form groups. slow/importer.sh, which is run by hand, checks that another project can prove a claim from these.
+tests/model.tests compares runs of random regroupings with a model that tries every labeling, and tests/wide.tests looks for a better labeling of up to 60 groups, and lists them in random orders. test/large.stet regroups a million members, with equal, uneven and the largest weights, and in long rings of ties. test/growth.stet puts a time limit on regrouping between each pair of four ways to form groups, and on scattering teams. slow/importer.sh, which is run by hand, checks that another project can prove a claim from these.
