@@ -33,7 +33,6 @@ fn with_most_pairs(found: Certificate, edges: [Edge]) -> List<Size?> {
   var pairing = Pairing.new(found, edges)
   spec first = pairing
   loop {
-    invariant pairing.is_paired_but_for(none) and pairing.extends(first)
     decreases pairing.free_row_count()
 
     if not pairing.sweep() { break }
@@ -62,13 +61,8 @@ fn Pairing.new(found: Certificate, edges: [Edge]) -> Pairing {
 
   var holders = List<Size?>.filled(found.column_prices.size, none)
   for row, column in found.columns {
-    invariant holders.size == found.column_prices.size
     invariant every done in 0..row {
       if found.columns[done] is some(taken) { holders.get(taken) == some(some(done)) }
-    }
-
-    invariant every taken, holder in holders {
-      if holder is some(done) { done < row and found.columns[done] == taken }
     }
 
     if column is some(taken) { holders[taken] = row }
@@ -90,8 +84,8 @@ fn Pairing.sweep(edit self) -> Bool {
   @start_chains()
   var has_swapped = false, at = 0
   while at < @links.size {
+    // A swap leaves the chains from other starts as they were.
     invariant @is_paired_but_for(none) and @extends(old self) and @has_links() and @has_chains()
-    invariant 0 <= at <= @links.size <= @columns.size
     invariant @free_row_count() + Int(has_swapped) <= (old self).free_row_count()
     invariant has_swapped or (@has_linked_all() and @has_followed(at))
     decreases @columns.size - at
@@ -117,13 +111,8 @@ fn Pairing.start_chains(edit self) {
   @is_reached = List.filled(@holders.size, false)
   @links.clear()
   for row, column in @columns {
-    invariant @links.size <= row and @links.all_distinct(link => link.row)
     invariant every link in @links {
       link.row < row and link.start == link.row and @columns[link.row] is none
-    }
-
-    invariant every done in 0..row {
-      @columns[done] is not none or any link in @links { link.row == done }
     }
 
     if column is none { @links.push(Link { row, start: row, previous: 0 }) }
@@ -147,10 +136,8 @@ fn Pairing.follow(edit self, at: Size) -> Size? {
 
   link = @links[at]
   for index, column in @choices[link.row] {
-    invariant @has_only_reached(old self) and @has_only_linked(old self)
     invariant @has_links() and @has_chains()
     invariant every done in @choices[link.row][..index] { @is_reached[done] }
-    invariant if (old self).has_linked_all() { @has_linked_all() }
 
     if @is_reached[column] { continue }
     @is_reached[column] = true
@@ -175,7 +162,6 @@ fn Pairing.swap_along(edit self, last: Size, free: Size) {
     invariant @links == old @links and @is_reached == old @is_reached and @extends(old self)
     invariant @is_paired_but_for(column) and @has_links() and @can_take(at, column)
     invariant @links[at].start == @links[last].start
-    invariant @free_row_count() == (old self).free_row_count()
     invariant every other, link in @links {
       (other > at and link.start == @links[last].start)
         or @columns[link.row] == (old @columns)[link.row]

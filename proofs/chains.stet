@@ -57,7 +57,7 @@ spec fn Pairing.has_only_reached(self, earlier: Pairing) -> Bool {
     and @is_reached.size == earlier.is_reached.size
 }
 
-// Those notes have only been added to, and each new link carries on the chain of an earlier one.
+// Those notes have only been added to.
 spec fn Pairing.has_only_linked(self, earlier: Pairing) -> Bool {
   @links.size >= earlier.links.size
     and (every at, link in earlier.links { @links[at] == link })
@@ -200,7 +200,11 @@ proof fn no_chain_means_best(found: Certificate, edges: [Edge], first: Pairing, 
     .map(row => found.row_prices[row] + Int(not last.has_reached(row)))
   column_prices = range_list(0, last.holders.size)
     .map(column => found.column_prices[column] + Int(last.is_reached[column]))
+
+  // An edge with slack already covers its bonus, and one with none has an end that was raised.
   prove every edge in edges { covers(row_prices, column_prices, edge, 1) }
+
+  // A pair's row is reached just when its column is, so only one of them was raised.
   prove is_tight(edges, last.columns, row_prices, column_prices, 1)
   tight_prices_equal_gain(edges, last.columns, found.row_prices, found.column_prices, 0)
   tight_prices_equal_gain(edges, last.columns, row_prices, column_prices, 1)

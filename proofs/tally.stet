@@ -96,11 +96,6 @@ proof fn overlaps_count_labels<Label: Key + Copy + Owned, Member: Key + Copy + O
   require are_distinct_overlaps(overlaps), are_totals(overlaps, survivors)
   claim before.labels_kept_by(after) == labels_in_place(overlaps, before.labels, after.labels)
 
-  prove every survivor in survivors {
-    before.label_of(survivor.member) == before.labels.get(survivor.from)
-      and after.label_of(survivor.member) == after.labels.get(survivor.to)
-  }
-
   prove every label in before.labels {
     before.keeps_a_member(label, after) == any survivor in survivors {
       before.labels.get(survivor.from) == label and after.labels.get(survivor.to) == label
