@@ -3,27 +3,32 @@
 pub type Draft<Label: Key + Copy + Owned> {
   pub readonly labels: List<Label?>,
   pub readonly retired: Set<Label>,
+  // Labels that no group can have this time, whether or not they go on to retire.
+  pub readonly withheld: Set<Label>,
   // The position of the group that has each label.
   holders: Map<Label, Size>,
 }
   // `holders` is the inverse of `labels`, so no label goes to two groups.
   claim every group, found in @labels {
-    if found is some(label) { @holders.get(label) == group and not @retired.has(label) }
+    if found is some(label) { @holders.get(label) == group and not @bars(label) }
   }
 
   claim every label, group in @holders { group < @labels.size and @labels[group] == label }
 
 pub fn Draft.new(group_count: Size, take retired: Set<Label>) -> Draft<Label> {
-  Draft { labels: List.filled(group_count, none), retired, holders: Map() }
+  Draft { labels: List.filled(group_count, none), retired, withheld: Set(), holders: Map() }
 }
 
 pub fn Draft.is_open(self, group: Size) -> Bool { @labels[group] is none }
 
 pub fn Draft.is_free(self, label: Label) -> Bool {
-  claim result == (not @labels.has(label) and not @retired.has(label))
+  claim result == not @has_used(label)
 
-  not @holders.has(label) and not @retired.has(label)
+  not @holders.has(label) and not @retired.has(label) and not @withheld.has(label)
 }
+
+// Whether a label is withheld, and hasn't been retired since.
+pub fn Draft.rests(self, label: Label) -> Bool { @withheld.has(label) and not @retired.has(label) }
 
 pub fn Draft.open_groups(self) -> List<Size> {
   claim are_distinct(result)
@@ -41,9 +46,20 @@ pub fn Draft.give(edit self, group: Size, label: Label) {
   @holders[label] = group
 }
 
+// Withholds each of these labels that no group has.
+pub fn Draft.withhold_unused(edit self, labels: [Label]) {
+  claim @labels == old @labels and identical(@retired, old @retired)
+  claim every label: Label {
+    @withheld.has(label)
+      == ((old @withheld).has(label) or (labels.has(label) and not @labels.has(label)))
+  }
+
+  @withheld.extend(labels.filter(label => not @holders.has(label)))
+}
+
 // Retires each of these labels that no group has.
 pub fn Draft.retire_unused(edit self, labels: [Label]) {
-  claim @labels == old @labels and @retired.size <= old @retired.size + labels.size
+  claim @labels == old @labels and identical(@withheld, old @withheld)
   claim every label: Label {
     @retired.has(label)
       == ((old @retired).has(label) or (labels.has(label) and not @labels.has(label)))
@@ -67,6 +83,7 @@ pub fn Draft.finish(take self) -> (List<Label>, Set<Label>) {
 // Whether an earlier draft leads to this one just by giving out more labels.
 pub spec fn Draft.extends(self, earlier: Draft<Label>) -> Bool {
   identical(@retired, earlier.retired)
+    and identical(@withheld, earlier.withheld)
     and @labels.size == earlier.labels.size
     and every group, found in earlier.labels { found is none or @labels[group] == found }
 }
@@ -95,15 +112,17 @@ pub spec fn Draft.is_full(self) -> Bool {
   every found in @labels { found is not none }
 }
 
-pub spec fn Draft.has_used(self, label: Label) -> Bool { @labels.has(label) or @retired.has(label) }
+pub spec fn Draft.bars(self, label: Label) -> Bool { @retired.has(label) or @withheld.has(label) }
+
+pub spec fn Draft.has_used(self, label: Label) -> Bool { @labels.has(label) or @bars(label) }
 
 pub proof fn few_labels_are_used<Label: Key + Copy + Owned>(draft: Draft<Label>, labels: [Label]) {
   require not draft.is_full(), are_distinct(labels), every label in labels { draft.has_used(label) }
-  claim labels.size < draft.labels.size + draft.retired.size
+  claim labels.size < draft.labels.size + draft.retired.size + draft.withheld.size
 
   pigeonhole(
     labels.map(label => some(label)) + [none],
     found => found,
-    draft.labels + draft.retired.keys().map(label => some(label)),
+    draft.labels + (draft.retired.keys() + draft.withheld.keys()).map(label => some(label)),
   )
 }

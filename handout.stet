@@ -18,7 +18,8 @@ fn hand_out<Label: Key + Copy + Owned, Member: Key + Copy + Owned>(
   }
 
   claim if fails :out_of_labels {
-    any n in 0..partition.groups.size + before.labels.size + before.retired.size {
+    any n in 0
+        ..partition.groups.size + before.labels.size + before.resting.size + before.retired.size {
       fresh_label(n) is none
     }
   }
@@ -60,12 +61,14 @@ fn hand_out<Label: Key + Copy + Owned, Member: Key + Copy + Owned>(
     draft_restores(draft, before, partition, overlaps)
   }
 
-  draft.retire_unused(before.labels)
+  draft.withhold_unused(before.known_labels())
   give_fresh_labels<Label, Member>(edit draft, fresh_label)
+  draft.retire_unused(before.labels)
+  resting = before.resting.filter(group => draft.rests(group.label))
   (labels, retired) = draft.finish()
   prove matched.leads_to(labels)
 
-  Labeling { labels, retired, partition }
+  Labeling { labels, resting, retired, partition }
 }
 
 fn give_pinned_labels<Label: Key + Copy + Owned, Member: Owned>(
@@ -285,7 +288,9 @@ fn give_fresh_labels<Label: Key + Copy + Owned, Member: Owned>(
   claim if succeeds { draft.is_full() }
   claim if fails problem { problem is :out_of_labels | :repeated_fresh_label(_) }
   claim if fails :out_of_labels {
-    any n in 0..draft.labels.size + draft.retired.size { fresh_label(n) is none }
+    any n in 0..draft.labels.size + draft.retired.size + draft.withheld.size {
+      fresh_label(n) is none
+    }
   }
 
   claim if fails :repeated_fresh_label(label) {
@@ -302,7 +307,8 @@ fn give_fresh_labels<Label: Key + Copy + Owned, Member: Owned>(
     invariant every n, label in offered.keys() { fresh_label(n) == label and draft.has_used(label) }
 
     while draft.is_open(group) {
-      // Every label offered so far is in use or retired, which limits how many there can be.
+      // Every label offered so far is in use, withheld or retired, which limits how many there can
+      // be.
       invariant every n, label in offered.keys() {
         fresh_label(n) == label and draft.has_used(label)
       }

@@ -1,14 +1,16 @@
 part of regroup
 
 // What a regrouping did to the groups. Splits and retirements are in the order of the old groups,
-// and merges and created labels in the order of the new ones.
+// and merges, created labels and those that came back in the order of the new ones.
 pub data History<Label: Owned> {
   splits: List<Split<Label>>,
   merges: List<Merge<Label>>,
   // The old labels that no new group has.
   retired: List<Label>,
-  // The new labels that no old group had.
+  // The labels in use that were neither in use nor resting before.
   created: List<Label>,
+  // The resting labels that have a group again.
+  came_back: List<Label> = [],
 }
 
 // An old group whose members went to two or more new groups. The heaviest share comes first.
@@ -31,21 +33,19 @@ fn Overlap.group_across(self, side: Side) -> Size {
   if side is :old_groups { @to } else { @from }
 }
 
-fn history_of<Label: Key + Copy + Owned>(
+fn history_of<Label: Key + Copy + Owned, Member: Key + Copy + Owned>(
   overlaps: [Overlap],
-  old_labels: [Label],
-  new_labels: [Label],
+  before: Labeling<Label, Member>,
+  after: Labeling<Label, Member>,
 ) -> History<Label> {
-  proved require are_distinct(old_labels), are_distinct(new_labels)
   proved require are_distinct_overlaps(overlaps),
-    are_between(overlaps, old_labels.size, new_labels.size)
-  claim lists_divided(result.split_shares(), overlaps, :old_groups, old_labels, new_labels)
-  claim lists_divided(result.merge_shares(), overlaps, :new_groups, new_labels, old_labels)
-  claim result.retired == old_labels.filter(label => not new_labels.has(label))
-  claim result.created == new_labels.filter(label => not old_labels.has(label))
+    are_between(overlaps, before.labels.size, after.labels.size)
+  claim lists_divided(result.split_shares(), overlaps, :old_groups, before.labels, after.labels)
+  claim lists_divided(result.merge_shares(), overlaps, :new_groups, after.labels, before.labels)
+  claim result.has_the_changes_of_label(before, after)
 
   var splits = List<Split<Label>>(), merges = List<Merge<Label>>()
-  old_divided = divided_groups(overlaps, :old_groups, old_labels, new_labels)
+  old_divided = divided_groups(overlaps, :old_groups, before.labels, after.labels)
   spec split_shares = old_divided
   for at, (label, into) in take old_divided {
     invariant splits.map(split => (split.label, split.into)) == split_shares[..at]
@@ -53,7 +53,7 @@ fn history_of<Label: Key + Copy + Owned>(
     splits.push(Split { label, into })
   }
 
-  new_divided = divided_groups(overlaps, :new_groups, new_labels, old_labels)
+  new_divided = divided_groups(overlaps, :new_groups, after.labels, before.labels)
   spec merge_shares = new_divided
   for at, (label, from) in take new_divided {
     invariant merges.map(merge => (merge.label, merge.from)) == merge_shares[..at]
@@ -61,11 +61,14 @@ fn history_of<Label: Key + Copy + Owned>(
     merges.push(Merge { label, from })
   }
 
+  known = before.known_labels()
+  were_resting = Set.of(before.resting_labels())
   History {
     splits,
     merges,
-    retired: labels_not_in(old_labels, new_labels),
-    created: labels_not_in(new_labels, old_labels),
+    retired: known.filter(label => after.retired.has(label)),
+    created: labels_not_in(after.labels, known),
+    came_back: after.labels.filter(label => were_resting.has(label)),
   }
 }
 

@@ -2,10 +2,14 @@ part of regroup
 
 pub data Group<Label: Owned, Member: Owned> { label: Label, members: List<Member> }
 
-// Groups of members, each with its own label, and the labels that must never be used again.
+// Groups of members, each with its own label, the labels that are resting, and those that must
+// never be used again.
 pub type Labeling<Label: Key + Copy + Owned, Member: Key + Copy + Owned> {
   // The label of each group, in the order that the groups were given.
   pub readonly labels: List<Label>,
+  // The labels that have no group for now, each with the members of its last one, longest resting
+  // first.
+  pub readonly resting: List<Group<Label, Member>>,
   // Every label that has been retired so far, oldest first.
   pub readonly retired: Set<Label>,
   partition: Partition<Member>,
@@ -13,22 +17,32 @@ pub type Labeling<Label: Key + Copy + Owned, Member: Key + Copy + Owned> {
   claim @labels.size == @partition.groups.size
   claim are_distinct(@labels)
   claim every label in @labels { not @retired.has(label) }
+  claim are_distinct(@resting.map(group => group.label))
+  claim every group in @resting {
+    not @labels.has(group.label) and not @retired.has(group.label) and are_distinct(group.members)
+  }
 
 Labeling is Equal
 
-// Makes a first labeling, or restores one from its `groups()` and `retired.keys()`.
+// Makes a first labeling, or restores one from its `groups()`, `retired.keys()` and `resting`.
 pub fn Labeling.new(
   groups: [Group<Label, Member>],
   retired: [Label] = [],
+  resting: [Group<Label, Member>] = [],
 ) -> Labeling<Label, Member> fails Problem<Label, Member> {
   claim never panics
   claim if fails problem {
     match problem {
       :duplicate_member(member) => is_listed_twice(member, groups.map(group => group.members))
+        or any group in resting { is_listed_twice(member, [group.members]) }
       :duplicate_label(label) => any at, group in groups {
         group.label == label and any earlier in 0..at { groups[earlier].label == label }
       }
-      :retired_label(label) => retired.has(label) and any group in groups { group.label == label }
+      :duplicate_resting_label(label) => any at, group in resting {
+        group.label == label and any other in groups + resting[..at] { other.label == label }
+      }
+      :retired_label(label) => retired.has(label)
+        and any group in groups + resting { group.label == label }
       else => false
     }
   }
@@ -42,6 +56,7 @@ pub fn Labeling.new(
   claim if succeeds {
     result.labels == groups.map(group => group.label)
       and result.partition.groups == groups.map(group => group.members)
+      and result.resting == resting
   }
 
   claim if succeeds {
@@ -58,8 +73,16 @@ pub fn Labeling.new(
     if not seen.add(label) { fail Problem<Label, Member>.duplicate_label(label) }
   }
 
+  for Group { label, members } in resting {
+    if retired_set.has(label) { fail Problem<Label, Member>.retired_label(label) }
+    if not seen.add(label) { fail Problem<Label, Member>.duplicate_resting_label(label) }
+
+    // Each is a partition by itself, since two resting labels may remember the same member.
+    _ = partition_of<Label, Member>([members])
+  }
+
   partition = partition_of<Label, Member>(groups.map(group => group.members))
-  Labeling { labels, retired: retired_set, partition }
+  Labeling { labels, resting, retired: retired_set, partition }
 }
 
 // Returns a copy of the groups with their labels, in the order that they were given.
@@ -86,6 +109,11 @@ pub fn Labeling.label_of(self, member: Member) -> Label? {
 
   @labels[try @partition.group_of.get(member)]
 }
+
+fn Labeling.resting_labels(self) -> List<Label> { @resting.map(group => group.label) }
+
+// The labels in use, and then those that are resting.
+fn Labeling.known_labels(self) -> List<Label> { @labels + @resting_labels() }
 
 // Groups that have no member in common, and the position of each member's group.
 type Partition<Member: Key + Copy + Owned> {

@@ -4,13 +4,14 @@ part of regroup
 pub type Problem<Label: Owned, Member: Owned> =
   | duplicate_member(Member)  // It's in two groups, or twice in one.
   | duplicate_label(Label)    // Two groups have it, or it's pinned to two.
-  | retired_label(Label)      // A group has it or is pinned to it, though it's retired.
+  | retired_label(Label)      // It's retired, yet it's in use, resting or pinned.
   | no_such_group(Int)        // A pin names a position that no new group has.
   | group_pinned_twice(Int)   // Two different labels are pinned to it.
   | negative_weight(Member)
   | too_heavy      // The weights add up to more than an Int can hold.
   | out_of_labels  // A group needs a fresh label, and there are no more.
   | repeated_fresh_label(Label)
+  | duplicate_resting_label(Label)  // It's resting twice, or is both resting and in use.
 
 Problem<Label: Owned + Shown, Member: Owned + Shown> is Shown {
   fn text(self) -> Text {
@@ -24,6 +25,7 @@ Problem<Label: Owned + Shown, Member: Owned + Shown> is Shown {
       :too_heavy => "the weights add up to more than {Int.max_value()}"
       :out_of_labels => "a group needs a fresh label, and there are no more"
       :repeated_fresh_label(label) => "fresh label {label} was offered twice"
+      :duplicate_resting_label(label) => "resting label {label} is listed twice"
     }
   }
 }

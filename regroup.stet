@@ -9,7 +9,7 @@ import ./matching { Edge, rises }
 part handout, history, labeling, moves, overlaps, problem, refusals, rules
 part proofs/optimal, proofs/shares, proofs/tally, proofs/unchanged
 
-// Says that the new group at this position must get this label, which can be an old or a new one.
+// Says that the new group at this position must get this label, which can be old, resting or new.
 pub data Pin<Label: Owned> { label: Label, group: Int }
 
 // What becomes of an old label that can't keep any of its members.
@@ -36,8 +36,8 @@ pub data Regrouping<Label: Key + Copy + Owned, Member: Key + Copy + Owned> {
 // `weight_of` is only asked about members that are in both an old group and a new one.
 //
 // `fresh_label` names the groups that get no old label. It's called with 0, 1, 2 and so on, and
-// returns a different label each time, or none if it has no more. Those that are in use or retired
-// are skipped, so the same function serves for every regrouping.
+// returns a different label each time, or none if it has no more. Those that are in use, resting
+// or retired are skipped, so the same function serves for every regrouping.
 pub fn Labeling.regroup(
   self,
   take groups: List<List<Member>>,
@@ -49,7 +49,9 @@ pub fn Labeling.regroup(
   // Input is only refused for a fault that it has.
   claim if fails problem { problem.is_true_of(self, old groups, weight_of, pins) }
   claim if fails :out_of_labels {
-    any n in 0..old groups.size + @labels.size + @retired.size { fresh_label(n) is none }
+    any n in 0..old groups.size + @labels.size + @resting.size + @retired.size {
+      fresh_label(n) is none
+    }
   }
 
   claim if fails :repeated_fresh_label(label) {
@@ -120,8 +122,7 @@ pub fn Labeling.regroup(
   }
 
   claim if succeeds {
-    result.history.retired == @labels.filter(label => not result.labeling.labels.has(label))
-      and result.history.created == result.labeling.labels.filter(label => not @labels.has(label))
+    result.history.has_the_changes_of_label(self, result.labeling)
   }
 
   partition = partition_of<Label, Member>(groups)
@@ -152,7 +153,7 @@ pub fn Labeling.regroup(
   moves = moves_of(survivors, self, labeling)
   prove identical(survivors.map(survivor => survivor.member), @members_also_in(labeling))
   prove are_the_moves(moves, self, labeling)
-  history = history_of(overlaps, @labels, labeling.labels)
+  history = history_of(overlaps, self, labeling)
   proof history_is_exact(history, self, labeling, weight_of, survivors, overlaps)
 
   Regrouping {

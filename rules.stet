@@ -5,6 +5,10 @@ pub spec fn Labeling.honors(self, pins: [Pin<Label>]) -> Bool {
   every pin in pins { @labels.get(pin.group) == pin.label }
 }
 
+pub spec fn Labeling.is_resting(self, label: Label) -> Bool {
+  @resting.map(group => group.label).has(label)
+}
+
 // What's retired is what already was, and the earlier labels that no group has now.
 pub spec fn Labeling.retires_unused(self, before: Labeling<Label, Member>) -> Bool {
   every label: Label {
@@ -105,6 +109,18 @@ pub spec fn Labeling.agrees_with(self, other: Labeling<Label, Member>) -> Bool {
 // The two have the same labels, each with the same members, even where that's none.
 pub spec fn Labeling.reorders(self, other: Labeling<Label, Member>) -> Bool {
   @agrees_with(other) and every label: Label { @labels.has(label) == other.labels.has(label) }
+}
+
+// Each list has just the labels that made that change, in order.
+pub spec fn History.has_the_changes_of_label<Label: Key + Copy + Owned, Member: Key + Copy + Owned>(
+  self,
+  before: Labeling<Label, Member>,
+  after: Labeling<Label, Member>,
+) -> Bool {
+  known = before.labels + before.resting.map(group => group.label)
+  @retired == known.filter(label => after.retired.has(label))
+    and @created == after.labels.filter(label => not known.has(label))
+    and @came_back == after.labels.filter(label => before.is_resting(label))
 }
 
 // A merge is a split that's seen from the new groups.

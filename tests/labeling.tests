@@ -40,3 +40,21 @@ test "a labeling that's saved and restored is the same one" {
 test "a problem says what's wrong" {
   expect "{Problem<Text, Int>.duplicate_member(7)}" == "member 7 is listed twice"
 }
+
+test "two resting labels may remember the same member, and a group may have it too" {
+  resting = [team("gray", [2, 1]), team("pink", [1]), team("teal", [])]
+  teams = Labeling<Text, Int>.new([team("red", [1])], [], resting)
+  expect teams.resting == resting and teams.label_of(1) == "red" and teams.label_of(2) is none
+  expect Labeling<Text, Int>.new(teams.groups(), [], resting.reversed()) != teams
+}
+
+fn with_resting(resting: [Group<Text, Int>]) -> Labeling<Text, Int> {
+  Labeling<Text, Int>.new([team("red", [1])], ["gray"], resting)
+}
+
+test "a resting label can't be in use, retired or listed twice, or remember a member twice" {
+  expect with_resting([team("red", [])]) fails :duplicate_resting_label("red")
+  expect with_resting([team("pink", [2]), team("pink", [3])]) fails :duplicate_resting_label("pink")
+  expect with_resting([team("gray", [])]) fails :retired_label("gray")
+  expect with_resting([team("pink", [2, 3, 2])]) fails :duplicate_member(2)
+}
