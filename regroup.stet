@@ -3,10 +3,11 @@
 
 pub module
 
+import json { Json }
 import ./draft { Draft, are_distinct, few_labels_are_used }
 import ./matching { Edge, rises }
 
-part handout, history, labeling, moves, overlaps, problem, refusals, rules
+part handout, history, labeling, moves, overlaps, problem, refusals, rules, snapshot
 part proofs/optimal, proofs/shares, proofs/tally, proofs/unchanged
 
 // Says that the new group at this position must get this label, which can be old, resting or new.

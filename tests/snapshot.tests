@@ -1,0 +1,46 @@
+import json { Json }
+import regroup { Group, Labeling, Snapshot }
+import ./helpers { drivers, numbered, one_each, team }
+
+fn restored(text: Str) -> Labeling<Text, Int> {
+  Labeling<Text, Int>.restore(json.decode<Snapshot<Text, Int>>(text))
+}
+
+test "a snapshot is written as JSON, and restores the same labeling" {
+  text = json.encode(drivers().snapshot())
+  expect text
+    == `{"groups":[{"label":"Ann","members":[1,2]},{"label":"Bo","members":[3,4]}],`
+      + `"retired":["Eve"],`
+      + `"resting":[{"label":"Cy","members":[5,6,7,8,9]},{"label":"Di","members":[5,6]}]}`
+  expect restored(text) == drivers()
+}
+
+test "groups and retired labels that were saved alone restore with nobody resting" {
+  expect restored(`{"groups":[{"label":"Ann","members":[1]}],"retired":["Eve"]}`)
+    == Labeling<Text, Int>.new([team("Ann", [1])], ["Eve"])
+}
+
+test "a snapshot that's made by hand can start with spare labels" {
+  start = Labeling<Text, Int>.restore(Snapshot { groups: [], resting: [team("new0", [])] })
+  after = start.regroup([[1]], one_each, numbered).labeling
+  expect after.labels == ["new1"] and after.resting == [team("new0", [])]
+}
+
+test "a snapshot can't have a label both in use and resting" {
+  var snapshot = drivers().snapshot()
+  snapshot.resting.push(team("Ann", []))
+  expect Labeling<Text, Int>.restore(snapshot) fails :duplicate_resting_label("Ann")
+}
+
+data Van is Json { plate: Text }
+data Stop { street: Text, number: Int }
+
+test "any types can be in a snapshot, and those that have JSON can be written" {
+  vans = Labeling<Van, Int>.new([], resting: [Group { label: Van { plate: "A1" }, members: [1] }])
+  text = json.encode(vans.snapshot())
+  expect Labeling<Van, Int>.restore(json.decode<Snapshot<Van, Int>>(text)) == vans
+
+  stop = Stop { street: "Ash St", number: 1 }
+  stops = Labeling<Text, Stop>.new([Group { label: "Ann", members: [stop] }])
+  expect Labeling<Text, Stop>.restore(stops.snapshot()) == stops
+}
