@@ -8,6 +8,7 @@ fn hand_out<Label: Key + Copy + Owned, Member: Key + Copy + Owned>(
   fresh_label: fn(Int) -> Label?,
   pins: [Pin<Label>],
   leftovers: Leftovers,
+  absences: Absences<Label>,
 ) -> Labeling<Label, Member> fails Problem<Label, Member> {
   proved require can_match(overlaps),
     are_between(overlaps, before.labels.size, partition.groups.size)
@@ -49,6 +50,7 @@ fn hand_out<Label: Key + Copy + Owned, Member: Key + Copy + Owned>(
 
   var draft = Draft<Label>.new(partition.groups.size, copy before.retired)
   give_pinned_labels<Label, Member>(edit draft, pins)
+  draft.withhold_unused(absences.away.keys() + absences.leaving.keys())
   give_best_matches(edit draft, before.labels, overlaps)
   spec matched = draft
   give_leftovers(edit draft, before, partition, leftovers)
@@ -63,8 +65,8 @@ fn hand_out<Label: Key + Copy + Owned, Member: Key + Copy + Owned>(
 
   draft.withhold_unused(before.known_labels())
   give_fresh_labels<Label, Member>(edit draft, fresh_label)
-  draft.retire_unused(before.labels)
-  resting = before.resting.filter(group => draft.rests(group.label))
+  draft.retire_unused(labels_that_may_retire(before, absences))
+  resting = resting_groups(draft, before)
   (labels, retired) = draft.finish()
   prove matched.leads_to(labels)
 
@@ -321,4 +323,28 @@ fn give_fresh_labels<Label: Key + Copy + Owned, Member: Owned>(
       if draft.is_free(label) { draft.give(group, label) }
     }
   }
+}
+
+// These retire if they get no group, and the other labels rest.
+fn labels_that_may_retire<Label: Key + Copy + Owned, Member: Key + Copy + Owned>(
+  before: Labeling<Label, Member>,
+  absences: Absences<Label>,
+) -> List<Label> {
+  before.labels.filter(label => not absences.away.has(label))
+    + before.resting_labels().filter(label => absences.leaving.has(label))
+}
+
+// Returns the labels that go on resting, and then those that begin to, with their old groups.
+fn resting_groups<Label: Key + Copy + Owned, Member: Key + Copy + Owned>(
+  draft: Draft<Label>,
+  before: Labeling<Label, Member>,
+) -> List<Group<Label, Member>> {
+  var resting = before.resting.filter(group => draft.rests(group.label))
+  for at, label in before.labels {
+    if draft.rests(label) {
+      resting.push(Group { label, members: before.partition.groups[at] })
+    }
+  }
+
+  resting
 }

@@ -1,14 +1,18 @@
 part of regroup
 
-// What a regrouping did to the groups. Splits and retirements are in the order of the old groups,
-// and merges, created labels and those that came back in the order of the new ones.
+// What a regrouping did to the groups. Splits, retirements and labels that began resting are in the
+// order of the old groups. Merges, created labels and those that came back are in the order of the
+// new ones.
 pub data History<Label: Owned> {
   splits: List<Split<Label>>,
   merges: List<Merge<Label>>,
-  // The old labels that no new group has.
+  // The old groups' labels that retired, and then the resting ones that left, longest resting
+  // first.
   retired: List<Label>,
   // The labels in use that were neither in use nor resting before.
   created: List<Label>,
+  // The old groups' labels that are now resting.
+  began_resting: List<Label> = [],
   // The resting labels that have a group again.
   came_back: List<Label> = [],
 }
@@ -63,11 +67,13 @@ fn history_of<Label: Key + Copy + Owned, Member: Key + Copy + Owned>(
 
   known = before.known_labels()
   were_resting = Set.of(before.resting_labels())
+  are_resting = Set.of(after.resting_labels())
   History {
     splits,
     merges,
     retired: known.filter(label => after.retired.has(label)),
     created: labels_not_in(after.labels, known),
+    began_resting: before.labels.filter(label => are_resting.has(label)),
     came_back: after.labels.filter(label => were_resting.has(label)),
   }
 }

@@ -4,7 +4,7 @@ part of regroup
 pub type Problem<Label: Owned, Member: Owned> =
   | duplicate_member(Member)  // It's in two groups, or twice in one.
   | duplicate_label(Label)    // Two groups have it, or it's pinned to two.
-  | retired_label(Label)      // It's retired, yet it's in use, resting or pinned.
+  | retired_label(Label)      // It's retired, yet it's in use, resting, pinned, away or leaving.
   | no_such_group(Int)        // A pin names a position that no new group has.
   | group_pinned_twice(Int)   // Two different labels are pinned to it.
   | negative_weight(Member)
@@ -12,6 +12,9 @@ pub type Problem<Label: Owned, Member: Owned> =
   | out_of_labels  // A group needs a fresh label, and there are no more.
   | repeated_fresh_label(Label)
   | duplicate_resting_label(Label)  // It's resting twice, or is both resting and in use.
+  | unknown_label(Label)            // It's away or leaving, but was never in use or resting.
+  | away_and_leaving(Label)
+  | pinned_but_absent(Label)  // It's pinned, and is also away or leaving.
 
 Problem<Label: Owned + Shown, Member: Owned + Shown> is Shown {
   fn text(self) -> Text {
@@ -26,6 +29,9 @@ Problem<Label: Owned + Shown, Member: Owned + Shown> is Shown {
       :out_of_labels => "a group needs a fresh label, and there are no more"
       :repeated_fresh_label(label) => "fresh label {label} was offered twice"
       :duplicate_resting_label(label) => "resting label {label} is listed twice"
+      :unknown_label(label) => "label {label} is neither in use nor resting"
+      :away_and_leaving(label) => "label {label} is both away and leaving"
+      :pinned_but_absent(label) => "label {label} is pinned, but is away or leaving"
     }
   }
 }

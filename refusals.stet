@@ -17,7 +17,7 @@ pub spec fn Problem.is_true_of<Label: Key + Copy + Owned, Member: Key + Copy + O
     :duplicate_label(_) | :retired_label(_) | :no_such_group(_) | :group_pinned_twice(_) =>
       @is_true_of_pins(pins, groups.size, before.retired)
     :out_of_labels | :repeated_fresh_label(_) => true
-    :duplicate_resting_label(_) => false
+    else => false
   }
 }
 

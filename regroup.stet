@@ -7,7 +7,7 @@ import json { Json }
 import ./draft { Draft, are_distinct, few_labels_are_used }
 import ./matching { Edge, rises }
 
-part handout, history, labeling, moves, overlaps, problem, refusals, rules, snapshot
+part absences, handout, history, labeling, moves, overlaps, problem, refusals, rules, snapshot
 part proofs/optimal, proofs/shares, proofs/tally, proofs/unchanged
 
 // Says that the new group at this position must get this label, which can be old, resting or new.
@@ -31,14 +31,18 @@ pub data Regrouping<Label: Key + Copy + Owned, Member: Key + Copy + Owned> {
   history: History<Label>,
 }
 
-// Labels new groups so as to keep the most weight in place that the pins allow. Among the ways to
-// do that, it keeps the most members, and then leaves the most labels with a member of their own.
+// Labels new groups so as to keep the most weight in place that the pins and the absences allow.
+// Among the ways to do that, it keeps the most members, and then leaves the most labels with a
+// member of their own.
 //
 // `weight_of` is only asked about members that are in both an old group and a new one.
 //
 // `fresh_label` names the groups that get no old label. It's called with 0, 1, 2 and so on, and
 // returns a different label each time, or none if it has no more. Those that are in use, resting
 // or retired are skipped, so the same function serves for every regrouping.
+//
+// Labels that are `away` or `leaving` get no group. Those that are away rest, and the others
+// retire.
 pub fn Labeling.regroup(
   self,
   take groups: List<List<Member>>,
@@ -46,6 +50,8 @@ pub fn Labeling.regroup(
   fresh_label: fn(Int) -> Label?,
   pins: [Pin<Label>] = [],
   leftovers: Leftovers = :retire,
+  away: [Label] = [],
+  leaving: [Label] = [],
 ) -> Regrouping<Label, Member> fails Problem<Label, Member> {
   // Input is only refused for a fault that it has.
   claim if fails problem { problem.is_true_of(self, old groups, weight_of, pins) }
@@ -130,7 +136,8 @@ pub fn Labeling.regroup(
   proof members_among_partition(self, partition)
   survivors = survivors_of<Label, Member>(@partition, partition, weight_of)
   overlaps = overlaps_of(survivors)
-  labeling = hand_out(self, partition, overlaps, fresh_label, pins, leftovers)
+  absences = absences_of(self, pins, away, leaving)
+  labeling = hand_out(self, partition, overlaps, fresh_label, pins, leftovers, absences)
   proof overlaps_measure_kept(self, labeling, weight_of, survivors, overlaps)
   prove every rival: Labeling<Label, Member> {
     if rival.partition.groups == labeling.partition.groups and rival.honors(pins) {

@@ -120,6 +120,7 @@ pub spec fn History.has_the_changes_of_label<Label: Key + Copy + Owned, Member: 
   known = before.labels + before.resting.map(group => group.label)
   @retired == known.filter(label => after.retired.has(label))
     and @created == after.labels.filter(label => not known.has(label))
+    and @began_resting == before.labels.filter(label => after.is_resting(label))
     and @came_back == after.labels.filter(label => before.is_resting(label))
 }
 
