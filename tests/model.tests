@@ -1,6 +1,7 @@
 // Compares runs of random regroupings with slow answers that follow the words of the spec.
+import json
 import random { Rng }
-import regroup { Group, Labeling, Leftovers, Move, Pin, Regrouping, Share }
+import regroup { Group, Labeling, Leftovers, Move, Pin, Regrouping, Share, Snapshot }
 import ./helpers { numbered, teams }
 
 const member_count = 9
@@ -31,6 +32,27 @@ fn random_pins(edit rng: Rng, take labels: List<Text>, group_count: Int) -> List
   }
 
   pins
+}
+
+fn resting_labels(labeling: Labeling<Text, Int>) -> List<Text> {
+  labeling.resting.map(group => group.label)
+}
+
+// Returns the labels that are away, and those that are leaving.
+fn random_absences(
+  edit rng: Rng,
+  take labels: List<Text>,
+  pins: [Pin<Text>],
+  chance: F64,
+) -> (List<Text>, List<Text>) {
+  rng.shuffle(edit labels)
+  var away = List<Text>(), leaving = List<Text>()
+  for label in labels {
+    if pins.any(pin => pin.label == label) or not rng.chance(chance) { continue }
+    if rng.chance(0.7) { away.push(label) } else { leaving.push(label) }
+  }
+
+  (away, leaving)
 }
 
 fn label_in(groups: [Group<Text, Int>], member: Int) -> Text? {
@@ -90,8 +112,9 @@ fn expect_right_spare_labels(
   after: Labeling<Text, Int>,
   pins: [Pin<Text>],
   leftovers: Leftovers,
+  absent: [Text],
 ) {
-  var settled = pins.map(pin => pin.label)
+  var settled = pins.map(pin => pin.label) + absent
   for member in 0..member_count {
     if before.label_of(member) is some(label) and after.label_of(member) == label {
       settled.push(label)
@@ -107,7 +130,7 @@ fn expect_right_spare_labels(
     }
   }
 
-  used = before.labels + before.retired.keys() + settled
+  used = before.labels + resting_labels(before) + before.retired.keys() + settled
   rest = unsettled(after, settled).map(group => group.label)
   fresh = List.filled_by(used.size + rest.size, n => "new{n}").filter(label => not used.has(label))
   expect rest == fresh[..rest.size]
@@ -161,39 +184,82 @@ fn expect_right_history(before: [Group<Text, Int>], result: Regrouping<Text, Int
   for shares in history.splits.map(split => split.into) + history.merges.map(merge => merge.from) {
     expect shares.map(share => (-share.weight, -share.member_count)).is_sorted()
   }
+}
 
-  old_labels = before.map(group => group.label)
-  expect history.retired == old_labels.filter(label => not result.labeling.labels.has(label))
-  expect history.created == result.labeling.labels.filter(label => not old_labels.has(label))
+// Follows each label to whether it's now in use, resting or retired.
+fn expect_right_fates(
+  before: Labeling<Text, Int>,
+  result: Regrouping<Text, Int>,
+  away: [Text],
+  leaving: [Text],
+) {
+  labels = result.labeling.labels
+  var retired = List<Text>(), began_resting = List<Group<Text, Int>>()
+  for group in before.groups() {
+    if labels.has(group.label) { continue }
+    if away.has(group.label) { began_resting.push(group) } else { retired.push(group.label) }
+  }
+
+  var still_resting = List<Group<Text, Int>>()
+  for group in before.resting {
+    if labels.has(group.label) { continue }
+    if leaving.has(group.label) { retired.push(group.label) } else { still_resting.push(group) }
+  }
+
+  history = result.history
+  expect result.labeling.resting == still_resting + began_resting
+  expect history.retired == retired
+  expect history.began_resting == began_resting.map(group => group.label)
+  expect history.came_back == labels.filter(label => resting_labels(before).has(label))
+  expect history.created
+    == labels.filter(label => not before.labels.has(label) and not history.came_back.has(label))
+}
+
+fn saved_and_restored(labeling: Labeling<Text, Int>) -> Labeling<Text, Int> {
+  Labeling<Text, Int>.restore(json.decode<Snapshot<Text, Int>>(json.encode(labeling.snapshot())))
 }
 
 test "a run of regroupings agrees with the model" (seed: u64, leftovers: Leftovers) {
-  var rng = random.new(seed), current = teams([]), ever_retired = List<Text>()
+  absence_chance = each(0.0, 0.25)
+  var rng = random.new(seed), current = teams([])
+  var ever_had = Set<Text>(), ever_retired = List<Text>()
   for round in 0..6 {
     before = current.groups()
     groups = random_groups(edit rng)
     weights = random_weights(edit rng)
-    pins = random_pins(edit rng, current.labels + ["pinned{round}"], groups.size)
-    result = current.regroup(groups, member => weights[member], numbered, pins, leftovers)
+    known = current.labels + resting_labels(current)
+    pins = random_pins(edit rng, known + ["pinned{round}"], groups.size)
+    (away, leaving) = random_absences(edit rng, known, pins, absence_chance)
+    absent = away + leaving
+    result = current.regroup(groups, id => weights[id], numbered, pins, leftovers, away, leaving)
     labels = result.labeling.labels
+
+    restored = saved_and_restored(current)
+    expect restored.regroup(groups, id => weights[id], numbered, pins, leftovers, away, leaving)
+      == result
 
     expect result.labeling.groups().map(group => group.members) == groups
     expect Set.of(labels).size == groups.size and pins.all(pin => labels[pin.group] == pin.label)
     ever_retired.extend(result.history.retired)
     expect result.labeling.retired.keys() == ever_retired
-    expect not labels.any(label => ever_retired.has(label))
+    expect not labels.any(label => ever_retired.has(label) or absent.has(label))
+    ever_had.extend(labels)
+    expect (labels + resting_labels(result.labeling) + ever_retired).sorted()
+      == ever_had.keys().sorted()
 
     kept =
       result.labeling.groups().map(group => kept_by(group.label, group.members, before, weights))
     expect result.kept_weight == kept.sum(each => each.0)
     expect (result.kept_weight, kept.sum(each => each.1), kept.count(each => each.1 > 0))
-      == most_kept(before, groups, weights, pins, [])
+      == most_kept(before.filter(group => not absent.has(group.label)), groups, weights, pins, [])
     if leftovers is :reassign and pins.is_empty() {
-      expect result.history.retired.is_empty() or result.history.created.is_empty()
+      expect result.history.retired.all(label => leaving.has(label))
+        or result.history.created.is_empty()
     }
 
     if leftovers is :retire { expect_no_label_on_strangers(before, result.labeling, pins) }
-    expect_right_spare_labels(current, result.labeling, pins, leftovers)
+    expect_right_spare_labels(current, result.labeling, pins, leftovers, absent)
+    expect_right_fates(current, result, away, leaving)
     expect_right_moves(before, result, weights)
     expect_right_history(before, result, weights)
     current = result.labeling

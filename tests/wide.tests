@@ -136,6 +136,7 @@ fn turnover_in_any_order(
   members: [Member],
   group_counts: (Size, Size),
   pins: [Pin<Int>],
+  absent: [Int],
   leftovers: Leftovers,
   fresh_count: Int,
 ) -> (Int, Int)? {
@@ -154,6 +155,8 @@ fn turnover_in_any_order(
     n => if n < fresh_count { most_groups + n } else { none },
     pins.map(pin => Pin { label: pin.label, group: places[pin.group] }),
     leftovers,
+    away: absent.filter(label => label % 2 == 0),
+    leaving: absent.filter(label => label % 2 == 1),
   ) catch :out_of_labels {
     return none
   }
@@ -162,26 +165,32 @@ fn turnover_in_any_order(
 }
 
 test "no order decides how many labels retire or are needed" (seed: u64, leftovers: Leftovers) {
+  absence_chance = each(0.0, 0.1)
   var rng = random.new(seed)
   for shape in Shape.all {
     for weights in Weights.all {
       counts = (Size(1 + rng.below(most_groups)), Size(1 + rng.below(most_groups)))
       members = random_members(edit rng, counts.0, counts.1, shape, weights)
       pins = random_pins(edit rng, counts.1)
+      absent = List
+        .filled_by(counts.0, label => label)
+        .filter(label => rng.chance(absence_chance) and not pins.any(pin => pin.label == label))
       (retired, created) = turnover_in_any_order(
         edit rng,
         members,
         counts,
         pins,
+        absent,
         leftovers,
         counts.1,
       ) else panic("there's a fresh label for every group")
 
       needed = created - pins.count(pin => pin.label >= counts.0)
-      expect turnover_in_any_order(edit rng, members, counts, pins, leftovers, needed)
+      expect turnover_in_any_order(edit rng, members, counts, pins, absent, leftovers, needed)
         == (retired, created)
       if needed > 0 {
-        expect turnover_in_any_order(edit rng, members, counts, pins, leftovers, needed - 1) is none
+        expect turnover_in_any_order(edit rng, members, counts, pins, absent, leftovers, needed - 1)
+          is none
       }
     }
   }
