@@ -65,7 +65,7 @@ fn hand_out<Label: Key + Copy + Owned, Member: Key + Copy + Owned>(
 
   draft.withhold_unused(before.known_labels())
   give_fresh_labels<Label, Member>(edit draft, fresh_label)
-  draft.retire_unused(labels_that_may_retire(before, absences))
+  draft.retire_unused(labels_that_may_retire(before, leftovers, absences))
   resting = resting_groups(draft, before)
   (labels, retired) = draft.finish()
   prove matched.leads_to(labels)
@@ -139,21 +139,7 @@ fn give_best_matches<Label: Key + Copy + Owned>(
   spec pinned = draft
   edges = free_edges(draft, old_labels, overlaps)
   columns = matching.best_matching(old_labels.size, draft.labels.size, edges)
-  for from, found in columns {
-    invariant draft.only_adds(pinned, old_labels)
-    invariant every to, given in draft.labels {
-      given == pinned.labels[to] or any done in 0..from { columns[done] == to }
-    }
-
-    invariant every done in 0..from {
-      if columns[done] is some(to) {
-        to < draft.labels.size and draft.labels[to] == old_labels[done]
-      }
-    }
-
-    if found is some(to) { draft.give(to, old_labels[from]) }
-  }
-
+  give_matched(edit draft, old_labels, columns)
   prove every rival: List<Label> {
     every labels: List<Label> {
       if pinned.leads_to(rival) and draft.leads_to(labels) {
@@ -170,6 +156,26 @@ fn give_best_matches<Label: Key + Copy + Owned>(
     }
   } by {
     best_matching_keeps_all(pinned, old_labels, overlaps, edges, columns, same)
+  }
+}
+
+// Gives each label to the group that it was matched with, if any.
+fn give_matched<Label: Key + Copy + Owned>(
+  edit draft: Draft<Label>,
+  labels: [Label],
+  columns: [Size?],
+) {
+  for from, found in columns {
+    invariant draft.only_adds(old draft, labels)
+    invariant every to, given in draft.labels {
+      given == (old draft).labels[to] or any done in 0..from { columns[done] == to }
+    }
+
+    invariant every done in 0..from {
+      if columns[done] is some(to) { to < draft.labels.size and draft.labels[to] == labels[done] }
+    }
+
+    if found is some(to) { draft.give(to, labels[from]) }
   }
 }
 
@@ -250,8 +256,13 @@ fn give_leftovers<Label: Key + Copy + Owned, Member: Key + Copy + Owned>(
 
   empty_groups = draft.open_groups().filter(to => after.groups[to].is_empty())
   give_in_order(edit draft, labels_of_empty, empty_groups)
-  if leftovers is :reassign {
-    give_in_order(edit draft, before.labels, draft.open_groups())
+  match leftovers {
+    :retire => {}
+    :reassign => give_in_order(edit draft, before.labels, draft.open_groups())
+    :rest => {
+      give_remembering_labels(edit draft, before, after)
+      give_in_order(edit draft, before.known_labels(), draft.open_groups())
+    }
   }
 }
 
@@ -328,8 +339,13 @@ fn give_fresh_labels<Label: Key + Copy + Owned, Member: Owned>(
 // These retire if they get no group, and the other labels rest.
 fn labels_that_may_retire<Label: Key + Copy + Owned, Member: Key + Copy + Owned>(
   before: Labeling<Label, Member>,
+  leftovers: Leftovers,
   absences: Absences<Label>,
 ) -> List<Label> {
+  if leftovers is :rest {
+    return before.known_labels().filter(label => absences.leaving.has(label))
+  }
+
   before.labels.filter(label => not absences.away.has(label))
     + before.resting_labels().filter(label => absences.leaving.has(label))
 }

@@ -7,7 +7,17 @@ import json { Json }
 import ./draft { Draft, are_distinct, few_labels_are_used }
 import ./matching { Edge, rises }
 
-part absences, handout, history, labeling, moves, overlaps, problem, refusals, rules, snapshot
+part absences
+part handout
+part history
+part labeling
+part moves
+part overlaps
+part problem
+part refusals
+part remembered
+part rules
+part snapshot
 part proofs/optimal, proofs/shares, proofs/tally, proofs/unchanged
 
 // Says that the new group at this position must get this label, which can be old, resting or new.
@@ -17,6 +27,7 @@ pub data Pin<Label: Owned> { label: Label, group: Int }
 pub type Leftovers =
   | retire    // This suits names, which would mislead on a group of strangers.
   | reassign  // It goes to a group that has no label, if there is one. This suits owners.
+  | rest      // The same, but it rests if there's none, and resting labels can come back.
 
 pub data Regrouping<Label: Key + Copy + Owned, Member: Key + Copy + Owned> {
   // The new groups with their labels. Start the next regrouping from this.

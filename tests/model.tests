@@ -106,7 +106,45 @@ fn expect_no_label_on_strangers(
   }
 }
 
-// A group that has no pin and keeps no member gets a leftover label or a fresh one, in order.
+// Tries every way to give these groups resting labels. Returns the most members that can then be
+// with a label that remembers them.
+fn most_remembered(resting: [Group<Text, Int>], groups: [Group<Text, Int>]) -> Int {
+  group = groups.first() else return 0
+  var most = most_remembered(resting, groups[1..])
+  for one in resting {
+    others = resting.filter(other => other.label != one.label)
+    count = group.members.count(member => one.members.has(member))
+    if count > 0 {
+      most = max(most, count + most_remembered(others, groups[1..]))
+    }
+  }
+
+  most
+}
+
+// Returns the labels that came back to members that they remember.
+fn expect_most_remembered(resting: [Group<Text, Int>], open: [Group<Text, Int>]) -> List<Text> {
+  var labels = List<Text>(), total = 0
+  for group in open {
+    was = resting.first_where(each => each.label == group.label) else continue
+    count = group.members.count(member => was.members.has(member))
+    if count > 0 { labels.push(group.label) }
+    total += count
+  }
+
+  expect total == most_remembered(resting, open)
+  labels
+}
+
+// Returns the labels that were handed on, until either side ran out.
+fn expect_handed_on(givers: [Group<Text, Int>], takers: [Group<Text, Int>]) -> List<Text> {
+  List.filled_by(min(givers.size, takers.size), at => {
+    expect takers[at].label == givers[at].label
+    givers[at].label
+  })
+}
+
+// A group that has no pin and keeps no member gets a resting, a leftover or a fresh label.
 fn expect_right_spare_labels(
   before: Labeling<Text, Int>,
   after: Labeling<Text, Int>,
@@ -121,23 +159,36 @@ fn expect_right_spare_labels(
     }
   }
 
-  for takes_any in [false, leftovers is :reassign] {
-    givers = unsettled(before, settled).filter(group => takes_any or group.members.is_empty())
-    takers = unsettled(after, settled).filter(group => takes_any or group.members.is_empty())
-    for at in 0..min(givers.size, takers.size) {
-      expect takers[at].label == givers[at].label
-      settled.push(givers[at].label)
-    }
+  old_groups = before.groups()
+  new_groups = after.groups()
+  settled += expect_handed_on(
+    unsettled(old_groups, settled).filter(group => group.members.is_empty()),
+    unsettled(new_groups, settled).filter(group => group.members.is_empty()),
+  )
+
+  if leftovers is :rest {
+    settled += expect_most_remembered(
+      unsettled(before.resting, settled),
+      unsettled(new_groups, settled),
+    )
+  }
+
+  if leftovers is :reassign | :rest {
+    settled += expect_handed_on(unsettled(old_groups, settled), unsettled(new_groups, settled))
+  }
+
+  if leftovers is :rest {
+    settled += expect_handed_on(unsettled(before.resting, settled), unsettled(new_groups, settled))
   }
 
   used = before.labels + resting_labels(before) + before.retired.keys() + settled
-  rest = unsettled(after, settled).map(group => group.label)
+  rest = unsettled(new_groups, settled).map(group => group.label)
   fresh = List.filled_by(used.size + rest.size, n => "new{n}").filter(label => not used.has(label))
   expect rest == fresh[..rest.size]
 }
 
-fn unsettled(labeling: Labeling<Text, Int>, settled: [Text]) -> List<Group<Text, Int>> {
-  labeling.groups().filter(group => not settled.has(group.label))
+fn unsettled(groups: [Group<Text, Int>], settled: [Text]) -> List<Group<Text, Int>> {
+  groups.filter(group => not settled.has(group.label))
 }
 
 fn expect_right_moves(before: [Group<Text, Int>], result: Regrouping<Text, Int>, weights: [Int]) {
@@ -190,6 +241,7 @@ fn expect_right_history(before: [Group<Text, Int>], result: Regrouping<Text, Int
 fn expect_right_fates(
   before: Labeling<Text, Int>,
   result: Regrouping<Text, Int>,
+  leftovers: Leftovers,
   away: [Text],
   leaving: [Text],
 ) {
@@ -197,7 +249,8 @@ fn expect_right_fates(
   var retired = List<Text>(), began_resting = List<Group<Text, Int>>()
   for group in before.groups() {
     if labels.has(group.label) { continue }
-    if away.has(group.label) { began_resting.push(group) } else { retired.push(group.label) }
+    rests = away.has(group.label) or (leftovers is :rest and not leaving.has(group.label))
+    if rests { began_resting.push(group) } else { retired.push(group.label) }
   }
 
   var still_resting = List<Group<Text, Int>>()
@@ -259,7 +312,7 @@ test "a run of regroupings agrees with the model" (seed: u64, leftovers: Leftove
 
     if leftovers is :retire { expect_no_label_on_strangers(before, result.labeling, pins) }
     expect_right_spare_labels(current, result.labeling, pins, leftovers, absent)
-    expect_right_fates(current, result, away, leaving)
+    expect_right_fates(current, result, leftovers, away, leaving)
     expect_right_moves(before, result, weights)
     expect_right_history(before, result, weights)
     current = result.labeling

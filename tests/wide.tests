@@ -94,11 +94,11 @@ test has_gaining_ring {
 
 // Each old group's label is its position.
 fn could_keep_more(members: [Member], after: Labeling<Int, Int>, pins: [Pin<Int>]) -> Bool {
-  // A holder with no members stands in for each label that retired.
-  held = after.labels + after.retired.keys()
+  // A holder with no members stands in for each label that retired or rests.
+  held = after.labels + after.retired.keys() + after.resting.map(group => group.label)
   var worth = List.filled(held.size, List.filled(held.size, i128(0)))
   for member in members {
-    holder = held.find(member.from) else panic("an old label is either in use or retired")
+    holder = held.find(member.from) else panic("an old label is in use, resting or retired")
 
     // A unit of weight is worth more than all the members, and a member more than all the labels.
     if worth[holder][member.to] == 0 { worth[holder][member.to] = 1 }
