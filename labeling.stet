@@ -113,7 +113,7 @@ pub fn Labeling.label_of(self, member: Member) -> Label? {
 fn Labeling.resting_labels(self) -> List<Label> { @resting.map(group => group.label) }
 
 // The labels in use, and then those that are resting.
-fn Labeling.known_labels(self) -> List<Label> { @labels + @resting_labels() }
+fn Labeling.known_labels(self) -> List<Label> { copy @labels + @resting_labels() }
 
 // Groups that have no member in common, and the position of each member's group.
 type Partition<Member: Key + Copy + Owned> {
