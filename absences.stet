@@ -1,29 +1,21 @@
+// Labels that are away or leaving are absent, and get no group.
 part of regroup
 
-// The labels that get no group this time. Those that are away rest, and those that leave retire.
-type Absences<Label: Key + Copy + Owned> { away: Set<Label>, leaving: Set<Label> }
-
-fn absences_of<Label: Key + Copy + Owned, Member: Key + Copy + Owned>(
+fn check_absences<Label: Key + Copy + Owned, Member: Key + Copy + Owned>(
   before: Labeling<Label, Member>,
   pins: [Pin<Label>],
   away: [Label],
   leaving: [Label],
-) -> Absences<Label> fails Problem<Label, Member> {
-  absences = Absences { away: Set.of(away), leaving: Set.of(leaving) }
-  if away.is_empty() and leaving.is_empty() { return absences }
-
-  known = Set.of(before.known_labels())
-  for label in away + leaving {
+) fails Problem<Label, Member> {
+  absent = away + leaving
+  if absent.is_empty() { return }
+  if labels_not_in(absent, before.known_labels()).first() is some(label) {
     if before.retired.has(label) { fail :retired_label(label) }
-    if not known.has(label) { fail :unknown_label(label) }
-    if absences.away.has(label) and absences.leaving.has(label) { fail :away_and_leaving(label) }
+    fail :unknown_label(label)
   }
 
-  for pin in pins {
-    if absences.has(pin.label) { fail :pinned_but_absent(pin.label) }
+  if labels_in(away, leaving).first() is some(label) { fail :away_and_leaving(label) }
+  if labels_in(absent, pins.map(pin => pin.label)).first() is some(label) {
+    fail :pinned_but_absent(label)
   }
-
-  absences
 }
-
-fn Absences.has(self, label: Label) -> Bool { @away.has(label) or @leaving.has(label) }

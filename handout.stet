@@ -8,7 +8,8 @@ fn hand_out<Label: Key + Copy + Owned, Member: Key + Copy + Owned>(
   fresh_label: fn(Int) -> Label?,
   pins: [Pin<Label>],
   leftovers: Leftovers,
-  absences: Absences<Label>,
+  away: [Label],
+  leaving: [Label],
 ) -> Labeling<Label, Member> fails Problem<Label, Member> {
   proved require can_match(overlaps),
     are_between(overlaps, before.labels.size, partition.groups.size)
@@ -50,7 +51,7 @@ fn hand_out<Label: Key + Copy + Owned, Member: Key + Copy + Owned>(
 
   var draft = Draft<Label>.new(partition.groups.size, copy before.retired)
   give_pinned_labels<Label, Member>(edit draft, pins)
-  draft.withhold_unused(absences.away.keys() + absences.leaving.keys())
+  draft.withhold_unused(away + leaving)
   give_best_matches(edit draft, before.labels, overlaps)
   spec matched = draft
   give_leftovers(edit draft, before, partition, leftovers)
@@ -65,7 +66,7 @@ fn hand_out<Label: Key + Copy + Owned, Member: Key + Copy + Owned>(
 
   draft.withhold_unused(before.known_labels())
   give_fresh_labels<Label, Member>(edit draft, fresh_label)
-  draft.retire_unused(labels_that_may_retire(before, leftovers, absences))
+  draft.retire_unused(labels_that_may_retire(before, leftovers, away, leaving))
   resting = resting_groups(draft, before)
   (labels, retired) = draft.finish()
   prove matched.leads_to(labels)
@@ -340,14 +341,11 @@ fn give_fresh_labels<Label: Key + Copy + Owned, Member: Owned>(
 fn labels_that_may_retire<Label: Key + Copy + Owned, Member: Key + Copy + Owned>(
   before: Labeling<Label, Member>,
   leftovers: Leftovers,
-  absences: Absences<Label>,
+  away: [Label],
+  leaving: [Label],
 ) -> List<Label> {
-  if leftovers is :rest {
-    return before.known_labels().filter(label => absences.leaving.has(label))
-  }
-
-  before.labels.filter(label => not absences.away.has(label))
-    + before.resting_labels().filter(label => absences.leaving.has(label))
+  if leftovers is :rest { return labels_in(before.known_labels(), leaving) }
+  labels_not_in(before.labels, away) + labels_in(before.resting_labels(), leaving)
 }
 
 // Returns the labels that go on resting, and then those that begin to, with their old groups.

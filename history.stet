@@ -66,15 +66,13 @@ fn history_of<Label: Key + Copy + Owned, Member: Key + Copy + Owned>(
   }
 
   known = before.known_labels()
-  were_resting = Set.of(before.resting_labels())
-  are_resting = Set.of(after.resting_labels())
   History {
     splits,
     merges,
     retired: known.filter(label => after.retired.has(label)),
     created: labels_not_in(after.labels, known),
-    began_resting: before.labels.filter(label => are_resting.has(label)),
-    came_back: after.labels.filter(label => were_resting.has(label)),
+    began_resting: labels_in(before.labels, after.resting_labels()),
+    came_back: labels_in(after.labels, before.resting_labels()),
   }
 }
 
@@ -130,6 +128,13 @@ fn heaviest_first<Label: Owned>(take shares: List<Share<Label>>) -> List<Share<L
 
   shares.sort_by(share => (-share.weight, -share.member_count))
   shares
+}
+
+fn labels_in<Label: Key + Copy + Owned>(labels: [Label], others: [Label]) -> List<Label> {
+  claim result == labels.filter(label => others.has(label))
+
+  included = Set.of(others)
+  labels.filter(label => included.has(label))
 }
 
 fn labels_not_in<Label: Key + Copy + Owned>(labels: [Label], others: [Label]) -> List<Label> {

@@ -147,8 +147,8 @@ pub fn Labeling.regroup(
   proof members_among_partition(self, partition)
   survivors = survivors_of<Label, Member>(@partition, partition, weight_of)
   overlaps = overlaps_of(survivors)
-  absences = absences_of(self, pins, away, leaving)
-  labeling = hand_out(self, partition, overlaps, fresh_label, pins, leftovers, absences)
+  check_absences(self, pins, away, leaving)
+  labeling = hand_out(self, partition, overlaps, fresh_label, pins, leftovers, away, leaving)
   proof overlaps_measure_kept(self, labeling, weight_of, survivors, overlaps)
   prove every rival: Labeling<Label, Member> {
     if rival.partition.groups == labeling.partition.groups and rival.honors(pins) {
