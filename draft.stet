@@ -46,26 +46,26 @@ pub fn Draft.give(edit self, group: Size, label: Label) {
   @holders[label] = group
 }
 
-// Withholds each of these labels that no group has.
-pub fn Draft.withhold_unused(edit self, labels: [Label]) {
+// Withholds each of these labels that's still free.
+pub fn Draft.withhold(edit self, labels: [Label]) {
   claim @labels == old @labels and identical(@retired, old @retired)
   claim every label: Label {
     @withheld.has(label)
-      == ((old @withheld).has(label) or (labels.has(label) and not @labels.has(label)))
+      == ((old @withheld).has(label) or (labels.has(label) and not (old self).has_used(label)))
   }
 
-  @withheld.extend(labels.filter(label => not @holders.has(label)))
+  free = labels.filter(label => @is_free(label))
+  @withheld.extend(free)
 }
 
-// Retires each of these labels that no group has.
-pub fn Draft.retire_unused(edit self, labels: [Label]) {
+pub fn Draft.retire(edit self, labels: [Label]) {
+  proved require every label in labels { not @labels.has(label) }
   claim @labels == old @labels and identical(@withheld, old @withheld)
   claim every label: Label {
-    @retired.has(label)
-      == ((old @retired).has(label) or (labels.has(label) and not @labels.has(label)))
+    @retired.has(label) == ((old @retired).has(label) or labels.has(label))
   }
 
-  @retired.extend(labels.filter(label => not @holders.has(label)))
+  @retired.extend(labels)
 }
 
 // Returns the label of each group, and the retired labels.

@@ -51,7 +51,7 @@ fn hand_out<Label: Key + Copy + Owned, Member: Key + Copy + Owned>(
 
   var draft = Draft<Label>.new(partition.groups.size, copy before.retired)
   give_pinned_labels<Label, Member>(edit draft, pins)
-  draft.withhold_unused(away + leaving)
+  draft.withhold(away + leaving)
   give_best_matches(edit draft, before.labels, overlaps)
   spec matched = draft
   give_leftovers(edit draft, before, partition, leftovers)
@@ -64,9 +64,8 @@ fn hand_out<Label: Key + Copy + Owned, Member: Key + Copy + Owned>(
     draft_restores(draft, before, partition, overlaps)
   }
 
-  draft.withhold_unused(before.known_labels())
+  set_aside_unused(edit draft, before, leftovers, leaving)
   give_fresh_labels<Label, Member>(edit draft, fresh_label)
-  draft.retire_unused(labels_that_may_retire(before, leftovers, away, leaving))
   resting = resting_groups(draft, before)
   (labels, retired) = draft.finish()
   prove matched.leads_to(labels)
@@ -337,15 +336,22 @@ fn give_fresh_labels<Label: Key + Copy + Owned, Member: Owned>(
   }
 }
 
-// These retire if they get no group, and the other labels rest.
-fn labels_that_may_retire<Label: Key + Copy + Owned, Member: Key + Copy + Owned>(
+// Each old or resting label that got no group either retires or rests, so none is taken as fresh.
+fn set_aside_unused<Label: Key + Copy + Owned, Member: Key + Copy + Owned>(
+  edit draft: Draft<Label>,
   before: Labeling<Label, Member>,
   leftovers: Leftovers,
-  away: [Label],
   leaving: [Label],
-) -> List<Label> {
-  if leftovers is :rest { return labels_in(before.known_labels(), leaving) }
-  labels_not_in(before.labels, away) + labels_in(before.resting_labels(), leaving)
+) {
+  are_leaving = Set.of(leaving)
+  retiring = before.labels.filter(
+    label => are_leaving.has(label) or (leftovers is not :rest and draft.is_free(label))
+  )
+  resting_labels = before.resting_labels()
+  draft.retire(retiring)
+  draft.retire(resting_labels.filter(label => are_leaving.has(label)))
+  draft.withhold(before.labels)
+  draft.withhold(resting_labels)
 }
 
 // Returns the labels that go on resting, and then those that begin to, with their old groups.

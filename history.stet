@@ -65,14 +65,16 @@ fn history_of<Label: Key + Copy + Owned, Member: Key + Copy + Owned>(
     merges.push(Merge { label, from })
   }
 
-  known = before.known_labels()
+  were_resting = before.resting_labels()
+  arrivals = labels_not_in(after.labels, before.labels)
   History {
     splits,
     merges,
-    retired: known.filter(label => after.retired.has(label)),
-    created: labels_not_in(after.labels, known),
+    retired: before.labels.filter(label => after.retired.has(label))
+      + were_resting.filter(label => after.retired.has(label)),
+    created: labels_not_in(arrivals, were_resting),
     began_resting: labels_in(before.labels, after.resting_labels()),
-    came_back: labels_in(after.labels, before.resting_labels()),
+    came_back: labels_in(arrivals, were_resting),
   }
 }
 
