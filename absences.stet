@@ -7,6 +7,10 @@ fn check_absences<Label: Key + Copy + Owned, Member: Key + Copy + Owned>(
   away: [Label],
   leaving: [Label],
 ) fails Problem<Label, Member> {
+  claim never panics
+  claim succeeds == before.can_do_without(away, leaving, pins)
+  claim if fails problem { problem.is_true_of_absences(before, pins, away, leaving) }
+
   absent = away + leaving
   if absent.is_empty() { return }
   if labels_not_in(absent, before.known_labels()).first() is some(label) {

@@ -71,7 +71,10 @@ pub fn Draft.retire(edit self, labels: [Label]) {
 // Returns the label of each group, and the retired labels.
 pub fn Draft.finish(take self) -> (List<Label>, Set<Label>) {
   claim result.0.size == old @labels.size and identical(result.1, old @retired)
-  claim every group, label in result.0 { (old @labels)[group] == label and not result.1.has(label) }
+  claim every group, label in result.0 {
+    (old @labels)[group] == label and not (old self).bars(label)
+  }
+
   claim are_distinct(result.0)
 
   (
@@ -98,6 +101,7 @@ pub spec fn are_distinct<Label: Exact>(labels: [Label]) -> Bool {
 pub spec fn Draft.leads_to(self, labels: [Label]) -> Bool {
   labels.size == @labels.size
     and are_distinct(labels)
+    and (every label in labels { not @withheld.has(label) })
     and every group, found in @labels { found is none or found == labels[group] }
 }
 
@@ -114,15 +118,22 @@ pub spec fn Draft.is_full(self) -> Bool {
 
 pub spec fn Draft.bars(self, label: Label) -> Bool { @retired.has(label) or @withheld.has(label) }
 
+pub spec fn Draft.barred_labels(self) -> List<Label> {
+  claim result.all_distinct(label => label)
+    and every label: Label { result.has(label) == @bars(label) }
+
+  @retired.keys() + @withheld.keys().filter(label => not @retired.has(label))
+}
+
 pub spec fn Draft.has_used(self, label: Label) -> Bool { @labels.has(label) or @bars(label) }
 
 pub proof fn few_labels_are_used<Label: Key + Copy + Owned>(draft: Draft<Label>, labels: [Label]) {
   require not draft.is_full(), are_distinct(labels), every label in labels { draft.has_used(label) }
-  claim labels.size < draft.labels.size + draft.retired.size + draft.withheld.size
+  claim labels.size < draft.labels.size + draft.barred_labels().size
 
   pigeonhole(
     labels.map(label => some(label)) + [none],
     found => found,
-    draft.labels + (draft.retired.keys() + draft.withheld.keys()).map(label => some(label)),
+    draft.labels + draft.barred_labels().map(label => some(label)),
   )
 }

@@ -11,19 +11,19 @@ fn hand_out<Label: Key + Copy + Owned, Member: Key + Copy + Owned>(
   away: [Label],
   leaving: [Label],
 ) -> Labeling<Label, Member> fails Problem<Label, Member> {
+  spec absent = away + leaving
+
   proved require can_match(overlaps),
     are_between(overlaps, before.labels.size, partition.groups.size)
   proved require are_the_overlaps(overlaps, before.partition, partition)
+  proved require before.can_do_without(away, leaving, pins)
   claim if fails problem {
     problem is :out_of_labels | :repeated_fresh_label(_)
       or problem.is_true_of_pins(pins, partition.groups.size, before.retired)
   }
 
   claim if fails :out_of_labels {
-    any n in 0
-        ..partition.groups.size + before.labels.size + before.resting.size + before.retired.size {
-      fresh_label(n) is none
-    }
+    any n in 0..partition.groups.size + before.label_count() { fresh_label(n) is none }
   }
 
   claim if fails :repeated_fresh_label(label) {
@@ -33,42 +33,200 @@ fn hand_out<Label: Key + Copy + Owned, Member: Key + Copy + Owned>(
   }
 
   claim if succeeds { identical(result.partition, old partition) }
-  claim if succeeds { result.honors(pins) and result.retires_unused(before) }
-  claim if succeeds and leftovers is :reassign { result.reuses_first(before, pins) }
+  claim if succeeds { result.honors(pins, absent) }
+  claim if succeeds {
+    result.retires_unused(before, leftovers, away, leaving) and result.rests_the_others(before)
+  }
+
+  claim if succeeds and leftovers is :reassign { result.reuses_first(before.labels, pins, absent) }
+  claim if succeeds and leftovers is :rest {
+    result.reuses_first(before.in_use_or_resting(), pins, absent)
+  }
+
+  claim if succeeds and leftovers is not :rest {
+    every label in result.labels { is_pinned(label, pins) or not before.is_resting(label) }
+  }
+
   claim if succeeds {
     every rival: Labeling<Label, Member> {
-      if rival.labels.size == result.labels.size and rival.honors(pins) {
+      if rival.labels.size == result.labels.size and rival.honors(pins, absent) {
         keeps_no_more(overlaps, before.labels, rival.labels, result.labels)
       }
     }
   }
 
   claim every same: Labeling<Label, Member> {
-    if same.partition.groups == partition.groups and same.honors(pins) and same.reorders(before) {
+    if same.partition.groups == partition.groups
+        and same.honors(pins, absent)
+        and same.reorders(before) {
       succeeds and result.reorders(before)
     }
   }
 
-  var draft = Draft<Label>.new(partition.groups.size, copy before.retired)
-  give_pinned_labels<Label, Member>(edit draft, pins)
-  draft.withhold(away + leaving)
-  give_best_matches(edit draft, before.labels, overlaps)
-  spec matched = draft
+  var draft = settled_draft(before, partition, overlaps, pins, away + leaving)
+  spec settled = draft
   give_leftovers(edit draft, before, partition, leftovers)
-  prove every same: Labeling<Label, Member> {
-    if same.partition.groups == partition.groups and same.honors(pins) and same.reorders(before) {
-      restores(draft.labels, before, partition)
-    }
-  } by {
-    reordering_keeps_overlaps(before, same, partition, overlaps)
-    draft_restores(draft, before, partition, overlaps)
+  labeling = completed(draft, before, partition, fresh_label, leftovers, away, leaving)
+  prove settled.leads_to(labeling.labels)
+  labeling
+}
+
+// Settles the pins, the best labeling and the empty groups, which don't depend on what becomes of
+// leftovers or on what resting labels remember.
+fn settled_draft<Label: Key + Copy + Owned, Member: Key + Copy + Owned>(
+  before: Labeling<Label, Member>,
+  after: Partition<Member>,
+  overlaps: [Overlap],
+  pins: [Pin<Label>],
+  absent: [Label],
+) -> Draft<Label> fails Problem<Label, Member> {
+  proved require can_match(overlaps), are_between(overlaps, before.labels.size, after.groups.size)
+  proved require are_the_overlaps(overlaps, before.partition, after)
+  proved require every label in absent {
+    not before.retired.has(label) and not is_pinned(label, pins)
   }
 
+  claim if fails problem {
+    problem.is_true_of_pins(pins, after.groups.size, before.retired)
+  }
+
+  claim if succeeds {
+    result.labels.size == after.groups.size
+      and identical(result.retired, before.retired)
+      and every label: Label { result.withheld.has(label) == absent.has(label) }
+  }
+
+  claim if succeeds {
+    every pin in pins { result.labels.get(pin.group) == some(some(pin.label)) }
+  }
+
+  claim if succeeds {
+    every found in result.labels {
+      if found is some(label) { before.labels.has(label) or is_pinned(label, pins) }
+    }
+  }
+
+  claim if succeeds {
+    every rival: Labeling<Label, Member> {
+      every labels: List<Label> {
+        if rival.labels.size == labels.size
+            and rival.honors(pins, absent)
+            and result.leads_to(labels) {
+          keeps_no_more(overlaps, before.labels, rival.labels, labels)
+        }
+      }
+    }
+  }
+
+  claim every same: Labeling<Label, Member> {
+    if same.partition.groups == after.groups
+        and same.honors(pins, absent)
+        and same.reorders(before) {
+      succeeds and restores(result.labels, before, after)
+    }
+  }
+
+  var draft = Draft<Label>.new(after.groups.size, copy before.retired)
+  give_pinned_labels<Label, Member>(edit draft, pins)
+  draft.withhold(absent)
+  spec pinned = draft
+  prove every label: Label { draft.withheld.has(label) == absent.has(label) }
+  prove every rival: Labeling<Label, Member> {
+    if rival.labels.size == after.groups.size and rival.honors(pins, absent) {
+      pinned.leads_to(rival.labels)
+    }
+  }
+
+  give_best_matches(edit draft, before.labels, overlaps)
+  spec matched = draft
+  give_labels_of_empty_groups(edit draft, before, after)
+  prove every labels: List<Label> {
+    if draft.leads_to(labels) { matched.leads_to(labels) }
+  }
+
+  prove every same: Labeling<Label, Member> {
+    if same.partition.groups == after.groups
+        and same.honors(pins, absent)
+        and same.reorders(before) {
+      restores(draft.labels, before, after)
+    }
+  } by {
+    reordering_keeps_overlaps(before, same, after, overlaps)
+    prove pinned.leads_to(same.labels)
+    prove every label in before.labels { not draft.bars(label) }
+    prove every pin in pins { before.labels.has(pin.label) }
+    draft_restores(draft, before, after, overlaps)
+  }
+
+  draft
+}
+
+// Retires or rests the labels that got no group, and gives fresh ones to the groups that got none.
+fn completed<Label: Key + Copy + Owned, Member: Key + Copy + Owned>(
+  take draft: Draft<Label>,
+  before: Labeling<Label, Member>,
+  take partition: Partition<Member>,
+  fresh_label: fn(Int) -> Label?,
+  leftovers: Leftovers,
+  away: [Label],
+  leaving: [Label],
+) -> Labeling<Label, Member> fails Problem<Label, Member> {
+  proved require draft.labels.size == partition.groups.size,
+    identical(draft.retired, before.retired)
+  proved require every label: Label {
+    draft.withheld.has(label) == (away.has(label) or leaving.has(label))
+  }
+
+  proved require every label in away + leaving {
+    before.labels.has(label) or before.is_resting(label)
+  }
+
+  claim if (old draft).is_full() { succeeds }
+  claim if fails problem { problem is :out_of_labels | :repeated_fresh_label(_) }
+  claim if fails :out_of_labels {
+    any n in 0..(old draft).labels.size + before.label_count() { fresh_label(n) is none }
+  }
+
+  claim if fails :repeated_fresh_label(label) {
+    any n: Size {
+      fresh_label(n) == label and any earlier in 0..n { fresh_label(earlier) == label }
+    }
+  }
+
+  claim if succeeds {
+    identical(result.partition, old partition) and (old draft).leads_to(result.labels)
+  }
+
+  claim if succeeds {
+    every label in result.labels { (old draft).labels.has(label) or not before.has_had(label) }
+  }
+
+  claim if succeeds { result.retires_unused(before, leftovers, away, leaving) }
+  claim if succeeds { result.rests_the_others(before) }
+
   set_aside_unused(edit draft, before, leftovers, leaving)
+  proof pigeonhole(
+    draft.barred_labels(),
+    label => label,
+    before.retired.keys() + before.in_use_or_resting(),
+  )
+  spec set_aside = draft
   give_fresh_labels<Label, Member>(edit draft, fresh_label)
+  prove every label: Label {
+    if before.has_had(label) {
+      draft.labels.has(label) == (old draft).labels.has(label) and set_aside.has_used(label)
+    }
+  }
+
   resting = resting_groups(draft, before)
+  spec full = draft
   (labels, retired) = draft.finish()
-  prove matched.leads_to(labels)
+  prove every label: Label { labels.has(label) == full.labels.has(label) }
+  proof filter_same(
+    before.resting + before.group_list(),
+    group => full.rests(group.label),
+    group => not labels.has(group.label) and not retired.has(group.label),
+  )
 
   Labeling { labels, resting, retired, partition }
 }
@@ -77,7 +235,7 @@ fn give_pinned_labels<Label: Key + Copy + Owned, Member: Owned>(
   edit draft: Draft<Label>,
   pins: [Pin<Label>],
 ) fails Problem<Label, Member> {
-  proved require every found in draft.labels { found is none }
+  proved require draft.withheld.is_empty(), every found in draft.labels { found is none }
   claim draft.extends(old draft)
   claim if fails problem {
     problem.is_true_of_pins(pins, draft.labels.size, draft.retired)
@@ -165,6 +323,19 @@ fn give_matched<Label: Key + Copy + Owned>(
   labels: [Label],
   columns: [Size?],
 ) {
+  proved require are_distinct(labels), columns.size == labels.size, matching.is_matching(columns)
+  proved require every from, found in columns {
+    if found is some(to) {
+      draft.labels.get(to) is some(none) and not draft.has_used(labels[from])
+    }
+  }
+
+  claim never panics
+  claim draft.only_adds(old draft, labels)
+  claim every from, found in columns {
+    if found is some(to) { to < draft.labels.size and draft.labels[to] == labels[from] }
+  }
+
   for from, found in columns {
     invariant draft.only_adds(old draft, labels)
     invariant every to, given in draft.labels {
@@ -231,19 +402,15 @@ fn gain_of(overlap: Overlap, survivor_count: Size) -> matching.Gain {
   i128(overlap.weight) * (survivor_count + 1) + overlap.count
 }
 
-fn give_leftovers<Label: Key + Copy + Owned, Member: Key + Copy + Owned>(
+// An empty group overlaps nothing, but one that's still there has to keep its label.
+fn give_labels_of_empty_groups<Label: Key + Copy + Owned, Member: Key + Copy + Owned>(
   edit draft: Draft<Label>,
   before: Labeling<Label, Member>,
   after: Partition<Member>,
-  leftovers: Leftovers,
 ) {
   proved require draft.labels.size == after.groups.size
   claim draft.only_adds(old draft, before.labels) and has_paired_empty_groups(draft, before, after)
-  claim if leftovers is :reassign {
-    draft.is_full() or every label in before.labels { draft.has_used(label) }
-  }
 
-  // An empty group overlaps nothing, but one that's still there has to keep its label.
   var labels_of_empty = List<Label>()
   for from, label in before.labels {
     invariant every each in labels_of_empty { before.labels.has(each) }
@@ -256,6 +423,22 @@ fn give_leftovers<Label: Key + Copy + Owned, Member: Key + Copy + Owned>(
 
   empty_groups = draft.open_groups().filter(to => after.groups[to].is_empty())
   give_in_order(edit draft, labels_of_empty, empty_groups)
+}
+
+fn give_leftovers<Label: Key + Copy + Owned, Member: Key + Copy + Owned>(
+  edit draft: Draft<Label>,
+  before: Labeling<Label, Member>,
+  after: Partition<Member>,
+  leftovers: Leftovers,
+) {
+  spec offered = if leftovers is :rest { before.in_use_or_resting() } else { before.labels }
+
+  proved require draft.labels.size == after.groups.size
+  claim draft.only_adds(old draft, offered)
+  claim if leftovers is not :retire {
+    draft.is_full() or every label in offered { draft.has_used(label) }
+  }
+
   match leftovers {
     :retire => {}
     :reassign => give_in_order(edit draft, before.labels, draft.open_groups())
@@ -301,9 +484,7 @@ fn give_fresh_labels<Label: Key + Copy + Owned, Member: Owned>(
   claim if succeeds { draft.is_full() }
   claim if fails problem { problem is :out_of_labels | :repeated_fresh_label(_) }
   claim if fails :out_of_labels {
-    any n in 0..draft.labels.size + draft.retired.size + draft.withheld.size {
-      fresh_label(n) is none
-    }
+    any n in 0..draft.labels.size + draft.barred_labels().size { fresh_label(n) is none }
   }
 
   claim if fails :repeated_fresh_label(label) {
@@ -343,6 +524,24 @@ fn set_aside_unused<Label: Key + Copy + Owned, Member: Key + Copy + Owned>(
   leftovers: Leftovers,
   leaving: [Label],
 ) {
+  proved require every label in leaving { not draft.labels.has(label) }
+  claim never panics
+  claim draft.labels == (old draft).labels
+  claim every label: Label {
+    draft.bars(label)
+      == ((old draft).bars(label)
+        or (before.in_use_or_resting().has(label) and not draft.labels.has(label)))
+  }
+
+  claim every label: Label {
+    draft.retired.has(label)
+      == ((old draft).retired.has(label)
+        or (leaving.has(label) and before.in_use_or_resting().has(label))
+        or (leftovers is not :rest
+          and before.labels.has(label)
+          and not (old draft).has_used(label)))
+  }
+
   are_leaving = Set.of(leaving)
   retiring = before.labels.filter(
     label => are_leaving.has(label) or (leftovers is not :rest and draft.is_free(label))
@@ -359,8 +558,24 @@ fn resting_groups<Label: Key + Copy + Owned, Member: Key + Copy + Owned>(
   draft: Draft<Label>,
   before: Labeling<Label, Member>,
 ) -> List<Group<Label, Member>> {
+  claim never panics
+  claim result == (before.resting + before.group_list()).filter(group => draft.rests(group.label))
+
+  claim are_distinct(result.map(group => group.label))
+  claim every group in result { draft.rests(group.label) and are_distinct(group.members) }
+
   var resting = before.resting.filter(group => draft.rests(group.label))
   for at, label in before.labels {
+    invariant resting
+      == (before.resting + before.group_list()[..at]).filter(group => draft.rests(group.label))
+
+    invariant are_distinct(resting.map(group => group.label))
+    invariant every group in resting {
+      draft.rests(group.label)
+        and are_distinct(group.members)
+        and not before.labels[at..].has(group.label)
+    }
+
     if draft.rests(label) {
       resting.push(Group { label, members: before.partition.groups[at] })
     }

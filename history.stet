@@ -67,6 +67,9 @@ fn history_of<Label: Key + Copy + Owned, Member: Key + Copy + Owned>(
 
   were_resting = before.resting_labels()
   arrivals = labels_not_in(after.labels, before.labels)
+  proof resting_labels_rest(before, after.labels)
+  proof resting_labels_rest(after, before.labels)
+  proof filter_join(before.labels, were_resting, label => after.retired.has(label))
   History {
     splits,
     merges,

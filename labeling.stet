@@ -73,7 +73,12 @@ pub fn Labeling.new(
     if not seen.add(label) { fail Problem<Label, Member>.duplicate_label(label) }
   }
 
-  for Group { label, members } in resting {
+  for at, Group { label, members } in resting {
+    invariant seen.keys() == labels + resting[..at].map(group => group.label)
+    invariant every done in resting[..at] {
+      not retired_set.has(done.label) and are_distinct(done.members)
+    }
+
     if retired_set.has(label) { fail Problem<Label, Member>.retired_label(label) }
     if not seen.add(label) { fail Problem<Label, Member>.duplicate_resting_label(label) }
 
@@ -125,6 +130,7 @@ type Partition<Member: Key + Copy + Owned> {
   }
 
   claim every member, at in @group_of { at < @groups.size and @groups[at].has(member) }
+  claim every members in @groups { are_distinct(members) }
   claim rises(@group_of.entry_list(), entry => entry.value)
 
 Partition is Equal

@@ -9,6 +9,8 @@ pub data Request<Label: Key + Copy + Owned, Member: Key + Copy + Owned> {
   fresh_labels: List<Label>,
   pins: List<Pin<Label>>,
   leftovers: Leftovers,
+  away: List<Label>,
+  leaving: List<Label>,
 }
 
 pub spec fn Request.is_valid_for(self, before: Labeling<Label, Member>) -> Bool {
@@ -21,9 +23,10 @@ pub spec fn Request.is_valid_for(self, before: Labeling<Label, Member>) -> Bool 
         and not before.retired.has(pin.label)
         and every other in @pins { (other.label == pin.label) == (other.group == pin.group) }
     })
+    and before.can_do_without(@away, @leaving, @pins)
     and @fresh_labels.all_distinct(label => label)
-    // This is enough even if every group needs one, and every old or retired label is among them.
-    and @fresh_labels.size >= @groups.size + before.labels.size + before.retired.size
+    // This is enough even if every group needs one, and every label so far is among them.
+    and @fresh_labels.size >= @groups.size + before.label_count()
 }
 
 pub fn regrouped<Label: Key + Copy + Owned, Member: Key + Copy + Owned>(
@@ -40,10 +43,12 @@ pub fn regrouped<Label: Key + Copy + Owned, Member: Key + Copy + Owned>(
     n => request.fresh_labels.get(n),
     request.pins,
     request.leftovers,
+    request.away,
+    request.leaving,
   )
 }
 
-// Once a label has gone out of use, no run of regroupings brings it back.
+// Once a label is neither in use nor resting any more, no run of regroupings brings it back.
 pub fn drop_then_regroup<Label: Key + Copy + Owned, Member: Key + Copy + Owned>(
   start: Labeling<Label, Member>,
   label: Label,
@@ -53,14 +58,21 @@ pub fn drop_then_regroup<Label: Key + Copy + Owned, Member: Key + Copy + Owned>(
   claim if succeeds { result }
 
   var current = regrouped(start, first).labeling
-  if not start.labels.has(label) or current.labels.has(label) { return true }
+  if not is_kept_on(label, start) or is_kept_on(label, current) { return true }
   for request in later {
     invariant current.retired.has(label)
 
     current = regrouped(current, request).labeling
   }
 
-  not current.labels.has(label)
+  not is_kept_on(label, current)
+}
+
+fn is_kept_on<Label: Key + Copy + Owned, Member: Key + Copy + Owned>(
+  label: Label,
+  labeling: Labeling<Label, Member>,
+) -> Bool {
+  labeling.labels.has(label) or labeling.resting.any(group => group.label == label)
 }
 
 // Generic code is only proved for the types that it's used with. A run reaches all of the package
@@ -68,14 +80,15 @@ pub fn drop_then_regroup<Label: Key + Copy + Owned, Member: Key + Copy + Owned>(
 pub data Run<Label: Key + Copy + Owned, Member: Key + Copy + Owned> {
   groups: List<Group<Label, Member>>,
   retired: List<Label>,
+  resting: List<Group<Label, Member>>,
   label: Label,
   first: Request<Label, Member>,
   later: List<Request<Label, Member>>,
 }
 
 fn Run.play(self) -> Bool {
-  saved = Labeling<Label, Member>.new(@groups, @retired)
-  restored = Labeling<Label, Member>.new(saved.groups(), saved.retired.keys())
+  saved = Labeling<Label, Member>.new(@groups, @retired, @resting)
+  restored = Labeling<Label, Member>.restore(saved.snapshot())
   drop_then_regroup(restored, @label, @first, @later)
 }
 

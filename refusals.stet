@@ -9,15 +9,21 @@ pub spec fn Problem.is_true_of<Label: Key + Copy + Owned, Member: Key + Copy + O
   groups: [List<Member>],
   weight_of: pure fn(Member) -> Int,
   pins: [Pin<Label>],
+  away: [Label],
+  leaving: [Label],
 ) -> Bool {
   match self {
     :duplicate_member(member) => is_listed_twice(member, groups)
     :negative_weight(member) => before.members_among(groups).has(member) and weight_of(member) < 0
     :too_heavy => are_too_heavy(before.members_among(groups), weight_of)
-    :duplicate_label(_) | :retired_label(_) | :no_such_group(_) | :group_pinned_twice(_) =>
+    :duplicate_label(_) | :no_such_group(_) | :group_pinned_twice(_) =>
       @is_true_of_pins(pins, groups.size, before.retired)
+    :retired_label(_) => @is_true_of_pins(pins, groups.size, before.retired)
+      or @is_true_of_absences(before, pins, away, leaving)
+    :unknown_label(_) | :away_and_leaving(_) | :pinned_but_absent(_) =>
+      @is_true_of_absences(before, pins, away, leaving)
     :out_of_labels | :repeated_fresh_label(_) => true
-    else => false
+    :duplicate_resting_label(_) => false
   }
 }
 
@@ -38,6 +44,34 @@ pub spec fn Problem.is_true_of_pins<Label: Key + Copy + Owned, Member: Owned>(
       else => false
     }
   }
+}
+
+pub spec fn Problem.is_true_of_absences<Label: Key + Copy + Owned, Member: Key + Copy + Owned>(
+  self,
+  before: Labeling<Label, Member>,
+  pins: [Pin<Label>],
+  away: [Label],
+  leaving: [Label],
+) -> Bool {
+  match self {
+    :retired_label(label) => (away + leaving).has(label) and before.retired.has(label)
+    :unknown_label(label) => (away + leaving).has(label) and not before.has_had(label)
+    :away_and_leaving(label) => away.has(label) and leaving.has(label)
+    :pinned_but_absent(label) => (away + leaving).has(label) and is_pinned(label, pins)
+    else => false
+  }
+}
+
+// Each label is in use or resting, isn't pinned, and is only in one of the lists.
+pub spec fn Labeling.can_do_without(
+  self,
+  away: [Label],
+  leaving: [Label],
+  pins: [Pin<Label>],
+) -> Bool {
+  (every label in away + leaving {
+    (@labels.has(label) or @is_resting(label)) and not is_pinned(label, pins)
+  }) and every label in away { not leaving.has(label) }
 }
 
 pub spec fn is_listed_twice<Member: Key + Copy + Owned>(

@@ -18,7 +18,7 @@ part refusals
 part remembered
 part rules
 part snapshot
-part proofs/optimal, proofs/shares, proofs/tally, proofs/unchanged
+part proofs/fates, proofs/optimal, proofs/shares, proofs/tally, proofs/unchanged
 
 // Says that the new group at this position must get this label, which can be old, resting or new.
 pub data Pin<Label: Owned> { label: Label, group: Int }
@@ -64,12 +64,15 @@ pub fn Labeling.regroup(
   away: [Label] = [],
   leaving: [Label] = [],
 ) -> Regrouping<Label, Member> fails Problem<Label, Member> {
+  spec absent = away + leaving
+
   // Input is only refused for a fault that it has.
-  claim if fails problem { problem.is_true_of(self, old groups, weight_of, pins) }
+  claim if fails problem {
+    problem.is_true_of(self, old groups, weight_of, pins, away, leaving)
+  }
+
   claim if fails :out_of_labels {
-    any n in 0..old groups.size + @labels.size + @resting.size + @retired.size {
-      fresh_label(n) is none
-    }
+    any n in 0..old groups.size + @label_count() { fresh_label(n) is none }
   }
 
   claim if fails :repeated_fresh_label(label) {
@@ -78,7 +81,9 @@ pub fn Labeling.regroup(
     }
   }
 
-  // Bad groups and weights are never accepted. Nor are bad pins, since they can't be honored.
+  // Bad lists, groups and weights are never accepted. Nor are bad pins, since they can't be
+  // honored.
+  claim if succeeds { @can_do_without(away, leaving, pins) }
   claim if succeeds {
     (every member: Member { not is_listed_twice(member, old groups) })
       and (every member in @members_among(old groups) { weight_of(member) >= 0 })
@@ -86,22 +91,43 @@ pub fn Labeling.regroup(
   }
 
   claim if succeeds { result.labeling.partition.groups == old groups }
+  claim if succeeds { result.labeling.honors(pins, absent) }
   claim if succeeds {
-    result.labeling.honors(pins) and result.labeling.retires_unused(self)
+    result.labeling.retires_unused(self, leftovers, away, leaving)
+      and result.labeling.rests_the_others(self)
   }
 
-  // An owner that could be reassigned is never retired to make way for a fresh one.
-  claim if succeeds and leftovers is :reassign { result.labeling.reuses_first(self, pins) }
+  // No label is lost or made up. A Labeling's own claims say that none is in two states at once.
+  claim if succeeds {
+    every label: Label {
+      result.labeling.has_had(label) == (@has_had(label) or result.labeling.labels.has(label))
+    }
+  }
+
+  // An owner that could be reassigned is never retired to make way for a fresh one, and with :rest,
+  // none is left resting for one either.
+  claim if succeeds and leftovers is :reassign {
+    result.labeling.reuses_first(@labels, pins, absent)
+  }
+
+  claim if succeeds and leftovers is :rest {
+    result.labeling.reuses_first(@in_use_or_resting(), pins, absent)
+  }
+
+  // Without :rest, only a pin brings a label back.
+  claim if succeeds and leftovers is not :rest {
+    every label in result.labeling.labels { is_pinned(label, pins) or not @is_resting(label) }
+  }
 
   claim if succeeds {
     result.kept_weight == @weight_kept_by(result.labeling, weight_of)
   }
 
-  // No other labeling of these groups that honors the pins keeps more weight, members or labels in
-  // place, in that order.
+  // No other labeling of these groups that honors the pins and the absences keeps more weight,
+  // members or labels in place, in that order.
   claim if succeeds {
     every rival: Labeling<Label, Member> {
-      if rival.partition.groups == old groups and rival.honors(pins) {
+      if rival.partition.groups == old groups and rival.honors(pins, absent) {
         @is_kept_no_better_by(rival, result.labeling, weight_of)
       }
     }
@@ -110,7 +136,7 @@ pub fn Labeling.regroup(
   // If the groups are unchanged apart from their order, every label stays and no fresh one is
   // needed.
   claim every same: Labeling<Label, Member> {
-    if same.partition.groups == old groups and same.honors(pins) and same.reorders(self) {
+    if same.partition.groups == old groups and same.honors(pins, absent) and same.reorders(self) {
       not fails :out_of_labels
         and if succeeds { result.labeling.reorders(self) and result.moves.is_empty() }
     }
@@ -119,7 +145,9 @@ pub fn Labeling.regroup(
   // Nor does any member's label change if empty groups have come or gone as well.
   claim if succeeds {
     every same: Labeling<Label, Member> {
-      if same.partition.groups == old groups and same.honors(pins) and same.agrees_with(self) {
+      if same.partition.groups == old groups
+          and same.honors(pins, absent)
+          and same.agrees_with(self) {
         result.labeling.agrees_with(self)
       }
     }
@@ -149,9 +177,10 @@ pub fn Labeling.regroup(
   overlaps = overlaps_of(survivors)
   check_absences(self, pins, away, leaving)
   labeling = hand_out(self, partition, overlaps, fresh_label, pins, leftovers, away, leaving)
+  proof no_label_is_lost(self, labeling, leftovers, away, leaving)
   proof overlaps_measure_kept(self, labeling, weight_of, survivors, overlaps)
   prove every rival: Labeling<Label, Member> {
-    if rival.partition.groups == labeling.partition.groups and rival.honors(pins) {
+    if rival.partition.groups == labeling.partition.groups and rival.honors(pins, absent) {
       @is_kept_no_better_by(rival, labeling, weight_of)
     }
   } by {
@@ -161,7 +190,7 @@ pub fn Labeling.regroup(
 
   prove every same: Labeling<Label, Member> {
     if same.partition.groups == labeling.partition.groups
-        and same.honors(pins)
+        and same.honors(pins, absent)
         and same.agrees_with(self) {
       labeling.agrees_with(self)
     }

@@ -1,31 +1,70 @@
 // The terms that the claims on `regroup` are written in. None of this is compiled.
 part of regroup
 
-pub spec fn Labeling.honors(self, pins: [Pin<Label>]) -> Bool {
-  every pin in pins { @labels.get(pin.group) == pin.label }
+// Each pinned label has its group, and no absent label has one.
+pub spec fn Labeling.honors(self, pins: [Pin<Label>], absent: [Label]) -> Bool {
+  (every pin in pins { @labels.get(pin.group) == pin.label })
+    and every label in absent { not @labels.has(label) }
 }
 
 pub spec fn Labeling.is_resting(self, label: Label) -> Bool {
-  @resting.map(group => group.label).has(label)
+  any group in @resting { group.label == label }
 }
 
-// What's retired is what already was, and the earlier labels that no group has now.
-pub spec fn Labeling.retires_unused(self, before: Labeling<Label, Member>) -> Bool {
-  every label: Label {
-    @retired.has(label)
-      == (before.retired.has(label) or (before.labels.has(label) and not @labels.has(label)))
-  }
+pub spec fn Labeling.in_use_or_resting(self) -> List<Label> {
+  @labels + @resting.map(group => group.label)
 }
 
-// Either no earlier label is out of use, or no label is new unless a pin brought it in.
-pub spec fn Labeling.reuses_first(
+pub spec fn Labeling.has_had(self, label: Label) -> Bool {
+  @labels.has(label) or @is_resting(label) or @retired.has(label)
+}
+
+pub spec fn Labeling.label_count(self) -> Int { @labels.size + @resting.size + @retired.size }
+
+// What's retired is what already was, the labels that are leaving, and unless leftovers rest, the
+// earlier labels that have no group now and aren't away.
+pub spec fn Labeling.retires_unused(
   self,
   before: Labeling<Label, Member>,
-  pins: [Pin<Label>],
+  leftovers: Leftovers,
+  away: [Label],
+  leaving: [Label],
 ) -> Bool {
-  (every label in before.labels { @labels.has(label) }) or every label in @labels {
-    before.labels.has(label) or any pin in pins { pin.label == label }
+  every label: Label {
+    is_left_over = before.labels.has(label) and not @labels.has(label) and not away.has(label)
+    @retired.has(label)
+      == (before.retired.has(label)
+        or leaving.has(label)
+        or (is_left_over and leftovers is not :rest))
   }
+}
+
+// The earlier labels that are neither in use nor retired now are resting, with the members that
+// they had. Those that already rested come first.
+pub spec fn Labeling.rests_the_others(self, before: Labeling<Label, Member>) -> Bool {
+  @resting == (before.resting + before.group_list()).filter(
+    group => not @labels.has(group.label) and not @retired.has(group.label)
+  )
+}
+
+pub spec fn Labeling.group_list(self) -> List<Group<Label, Member>> {
+  range_list(0, @labels.size)
+    .map(at => Group { label: @labels[at], members: @partition.groups[at] })
+}
+
+// Either each of the earlier labels is in use or absent, or no other is in use without a pin.
+pub spec fn Labeling.reuses_first(
+  self,
+  earlier: [Label],
+  pins: [Pin<Label>],
+  absent: [Label],
+) -> Bool {
+  (every label in earlier { @labels.has(label) or absent.has(label) })
+    or every label in @labels { earlier.has(label) or is_pinned(label, pins) }
+}
+
+pub spec fn is_pinned<Label: Key + Copy + Owned>(label: Label, pins: [Pin<Label>]) -> Bool {
+  any pin in pins { pin.label == label }
 }
 
 // Each member whose label changed is listed once, with both its labels, and nobody else is.
@@ -117,9 +156,9 @@ pub spec fn History.has_the_changes_of_label<Label: Key + Copy + Owned, Member: 
   before: Labeling<Label, Member>,
   after: Labeling<Label, Member>,
 ) -> Bool {
-  known = before.labels + before.resting.map(group => group.label)
-  @retired == known.filter(label => after.retired.has(label))
-    and @created == after.labels.filter(label => not known.has(label))
+  @retired == before.in_use_or_resting().filter(label => after.retired.has(label))
+    and @created
+      == after.labels.filter(label => not before.labels.has(label) and not before.is_resting(label))
     and @began_resting == before.labels.filter(label => after.is_resting(label))
     and @came_back == after.labels.filter(label => before.is_resting(label))
 }

@@ -217,7 +217,7 @@ spec fn Overlap.is_free_in<Label: Key + Copy + Owned>(
     and @to < draft.labels.size
     and draft.labels[@to] is none
     and not draft.labels.has(old_labels[@from])
-    and not draft.retired.has(old_labels[@from])
+    and not draft.bars(old_labels[@from])
 }
 
 spec fn Overlap.is_matched_by(self, columns: [Size?]) -> Bool {

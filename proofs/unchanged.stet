@@ -148,7 +148,8 @@ proof fn draft_restores<Label: Key + Copy + Owned, Member: Key + Copy + Owned>(
     if found is some(label) { before.labels.has(label) }
   }
 
-  require has_paired_empty_groups(draft, before, after), identical(draft.retired, before.retired)
+  require has_paired_empty_groups(draft, before, after),
+    every label in before.labels { not draft.bars(label) }
   claim restores(draft.labels, before, after)
 
   prove every to, members in after.groups {
