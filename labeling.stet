@@ -63,6 +63,8 @@ pub fn Labeling.new(
     every label: Label { result.retired.has(label) == retired.has(label) }
   }
 
+  claim if succeeds and are_distinct(retired) { result.retired.keys() == retired }
+
   labels = groups.map(group => group.label)
   retired_set = Set.of(retired)
   var seen = Set<Label>()
@@ -132,6 +134,7 @@ type Partition<Member: Key + Copy + Owned> {
   claim every member, at in @group_of { at < @groups.size and @groups[at].has(member) }
   claim every members in @groups { are_distinct(members) }
   claim rises(@group_of.entry_list(), entry => entry.value)
+  claim are_in_listed_order(@group_of, @groups)
 
 Partition is Equal
 
@@ -152,6 +155,7 @@ fn partition_of<Label: Owned, Member: Key + Copy + Owned>(
   for at, members in groups {
     invariant rises(group_of.entry_list(), entry => entry.value)
     invariant every done in 0..at { are_distinct(groups[done]) }
+    invariant group_of.keys() == groups[..at].flat_map(group => group)
     invariant every other, done in group_of { done < at and groups[done].has(other) }
 
     for index, member in members {
@@ -166,6 +170,7 @@ fn partition_of<Label: Owned, Member: Key + Copy + Owned>(
       }
 
       invariant every other in members[..index] { group_of.get(other) == at }
+      invariant group_of.keys() == groups[..at].flat_map(group => group) + members[..index]
 
       if group_of.put(member, at) is not none {
         fail Problem<Label, Member>.duplicate_member(member)

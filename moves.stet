@@ -9,13 +9,11 @@ fn moves_of<Label: Key + Copy + Owned, Member: Key + Copy + Owned>(
   after: Labeling<Label, Member>,
 ) -> List<Move<Label, Member>> {
   proved require are_placed(survivors, before.partition, after.partition)
-  claim result.map(move => move.member) == survivors
-    .map(survivor => survivor.member)
-    .filter(member => before.label_of(member) != after.label_of(member))
-  claim every move in result {
-    before.label_of(move.member) == move.from and after.label_of(move.member) == move.to
-  }
-
+  proved require identical(
+    survivors.map(survivor => survivor.member),
+    before.members_also_in(after),
+  )
+  claim are_the_moves(result, before, after)
   claim every move in result {
     any survivor in survivors {
       survivor.member == move.member and survivor.weight == move.weight
@@ -26,13 +24,13 @@ fn moves_of<Label: Key + Copy + Owned, Member: Key + Copy + Owned>(
 
   var moves = List<Move<Label, Member>>()
   for at, survivor in survivors {
-    invariant moves.map(move => move.member) == survivors[..at]
-      .map(each => each.member)
+    invariant moves.map(move => move.member) == before.members_also_in(after)[..at]
       .filter(member => before.label_of(member) != after.label_of(member))
     invariant every move in moves {
       before.label_of(move.member) == move.from and after.label_of(move.member) == move.to
     }
 
+    prove before.members_also_in(after)[at] == survivor.member
     from = before.labels[survivor.from]
     to = after.labels[survivor.to]
     if from != to {

@@ -1,5 +1,5 @@
 // Laws about whole regroupings. This file is only here for its proofs, and users can't import it.
-import ./regroup { Group, Labeling, Leftovers, Pin, Regrouping }
+import ./regroup { Group, Labeling, Leftovers, Pin, Problem, Regrouping }
 
 // The arguments of one call. Tables stand for its two functions, since a function that takes a
 // closure is only proved for those that it's given.
@@ -36,6 +36,21 @@ pub fn regrouped<Label: Key + Copy + Owned, Member: Key + Copy + Owned>(
   claim never panics
   claim terminates
   claim if request.is_valid_for(before) { succeeds }
+
+  // These steps aren't needed, but without them the search is long and unsteady.
+  prove if request.is_valid_for(before) {
+    not regroup.are_too_heavy(
+      before.members_among(request.groups),
+      member => request.weights.get(member) else 0,
+    )
+  }
+
+  prove every problem: Problem<Label, Member> {
+    if request.is_valid_for(before) {
+      not problem.is_true_of_pins(request.pins, request.groups.size, before.retired)
+        and not problem.is_true_of_absences(before, request.pins, request.away, request.leaving)
+    }
+  }
 
   before.regroup(
     request.groups,
@@ -75,6 +90,18 @@ fn is_kept_on<Label: Key + Copy + Owned, Member: Key + Copy + Owned>(
   labeling.labels.has(label) or labeling.resting.any(group => group.label == label)
 }
 
+// A labeling that's saved and restored is the very same value, so it gives the same answers.
+pub fn saved_and_restored<Label: Key + Copy + Owned, Member: Key + Copy + Owned>(
+  labeling: Labeling<Label, Member>,
+) -> Labeling<Label, Member> {
+  claim succeeds and identical(result, labeling)
+
+  snapshot = labeling.snapshot()
+  restored = Labeling<Label, Member>.restore(snapshot)
+  proof regroup.snapshot_decides_labeling(snapshot, restored, labeling)
+  restored
+}
+
 // Generic code is only proved for the types that it's used with. A run reaches all of the package
 // and the laws above, so each function at the end of this file proves them for one pair of types.
 pub data Run<Label: Key + Copy + Owned, Member: Key + Copy + Owned> {
@@ -87,9 +114,8 @@ pub data Run<Label: Key + Copy + Owned, Member: Key + Copy + Owned> {
 }
 
 fn Run.play(self) -> Bool {
-  saved = Labeling<Label, Member>.new(@groups, @retired, @resting)
-  restored = Labeling<Label, Member>.restore(saved.snapshot())
-  drop_then_regroup(restored, @label, @first, @later)
+  start = Labeling<Label, Member>.new(@groups, @retired, @resting)
+  drop_then_regroup(saved_and_restored(start), @label, @first, @later)
 }
 
 // This stands for a caller's own type of id.

@@ -18,7 +18,7 @@ part refusals
 part remembered
 part rules
 part snapshot
-part proofs/fates, proofs/optimal, proofs/shares, proofs/tally, proofs/unchanged
+part proofs/fates, proofs/optimal, proofs/saving, proofs/shares, proofs/tally, proofs/unchanged
 
 // Says that the new group at this position must get this label, which can be old, resting or new.
 pub data Pin<Label: Owned> { label: Label, group: Int }
@@ -198,9 +198,8 @@ pub fn Labeling.regroup(
     best_agrees_if_any_does(self, same, labeling, survivors, overlaps)
   }
 
-  moves = moves_of(survivors, self, labeling)
   prove identical(survivors.map(survivor => survivor.member), @members_also_in(labeling))
-  prove are_the_moves(moves, self, labeling)
+  moves = moves_of(survivors, self, labeling)
   history = history_of(overlaps, self, labeling)
   proof history_is_exact(history, self, labeling, weight_of, survivors, overlaps)
 

@@ -13,6 +13,7 @@ pub Snapshot<Label: Json + Owned, Member: Json + Owned> is Json
 
 pub fn Labeling.snapshot(self) -> Snapshot<Label, Member> {
   claim never panics
+  claim result.is_of(self)
 
   Snapshot { groups: @groups(), retired: @retired.keys(), resting: @resting }
 }
@@ -22,5 +23,20 @@ pub fn Labeling.restore(snapshot: Snapshot<Label, Member>) -> Labeling<Label, Me
     fails Problem<Label, Member> {
   claim never panics
 
+  // A labeling's own snapshot is never refused, and what's restored has the same one.
+  claim every original: Labeling<Label, Member> {
+    if snapshot.is_of(original) { succeeds and snapshot.is_of(result) }
+  }
+
   Labeling<Label, Member>.new(snapshot.groups, snapshot.retired, snapshot.resting)
+}
+
+pub spec fn Snapshot.is_of<Label: Key + Copy + Owned, Member: Key + Copy + Owned>(
+  self,
+  labeling: Labeling<Label, Member>,
+) -> Bool {
+  @groups.map(group => group.label) == labeling.labels
+    and @groups.map(group => group.members) == labeling.partition.groups
+    and @retired == labeling.retired.keys()
+    and @resting == labeling.resting
 }
