@@ -29,44 +29,80 @@ Labels and members can be of any type that can be a Map's key, can be copied and
 |-|-|
 | `groups` | The new groups, each a list of members. |
 | `weight_of` | Gives a member's weight, an Int of 0 or more. It's only asked about members that are in both an old and a new group, and their total has to fit in an Int. |
-| `fresh_label` | Offers labels for groups that get no old one, when called with 0, 1, 2 and so on. Those that are in use or retired are skipped, and one that's offered twice is refused. For a fixed pool, write `n => spare.get(n)`. |
-| `pins` (optional) | Each `Pin { label, group }` gives an old or a new label to the new group at that position. |
-| `leftovers` (optional) | An old label that can keep none of its members retires. With `:reassign`, which suits owners, it first goes to any group that has no label. |
+| `fresh_label` | Offers labels for groups that get no old one, when called with 0, 1, 2 and so on. Those that are in use, resting or retired are skipped, and one that's offered twice is refused. For a fixed pool, write `n => spare.get(n)`. |
+| `pins` (optional) | Each `Pin { label, group }` gives an old, a resting or a new label to the new group at that position. |
+| `leftovers` (optional) | An old label that can keep none of its members retires. With `:reassign`, which suits owners, it first goes to any group that has no label. With `:rest`, it does that too, but rests instead of retiring, and resting labels can come back. |
+| `away` (optional) | Labels that get no group this time. They rest, or go on resting. |
+| `leaving` (optional) | Labels that get no group, and retire. |
 
 | Field of the result | What it is |
 |-|-|
-| `labeling` | The new groups with their labels. It has `labels`, `groups()`, `label_of(member)` and `retired`. |
+| `labeling` | The new groups with their labels. It has `labels`, `groups()`, `label_of(member)`, `resting`, `retired` and `snapshot()`. |
 | `moves` | Each member whose label changed, with both labels and its weight. |
 | `joined`, `left` | The members that are only in the new groups, or only in the old ones. They aren't moves. |
 | `kept_weight` | The weight of the members that kept their label. |
-| `history` | The `splits` and `merges`, with the size and weight of each share, and the labels that were `retired` and `created`. |
+| `history` | The `splits` and `merges`, with the size and weight of each share, and the labels that were `retired` or `created`, `began_resting` or `came_back`. |
 
 Bad input fails with a `Problem`, such as `:duplicate_member(7)` or `:out_of_labels`. problem.stet lists them.
 
-Of the labelings that honor the pins, the best keeps the most weight in place, then the most members, and then leaves the most old labels with at least one of their own members, even one that weighs 0. That holds with `:reassign` too. If a tie is left, the order of the old groups and their members decides it. But no order decides how many labels retire, or how many fresh ones are needed.
+Of the labelings that honor the pins, `away` and `leaving`, the best keeps the most weight in place, then the most members, and then leaves the most old labels with at least one of their own members, even one that weighs 0. That holds with `:reassign` and `:rest` too. If a tie is left, the order of the old groups and their members decides it. But no order decides how many labels retire, or how many fresh ones are needed.
 
-**Start each regrouping from the last one's `labeling`,** since that's what remembers the retired labels. Between runs, save both `groups()` and `retired.keys()`, and restore them with `Labeling<Text, Int>.new(groups, retired)`, using your own types.
+**Start each regrouping from the last one's `labeling`,** since that's what remembers the resting and retired labels.
+
+## Resting
+A resting label has no group, isn't retired, and is never taken as a fresh one. It remembers the members of its last group. `labeling.resting` lists these labels with their members, longest resting first.
+
+```stet
+today = yesterday.regroup(routes, _ => 1, n => spare.get(n), leftovers: :rest, away: ["Ann"])
+```
+
+A label in `away` or `leaving` has to be in use or resting, and can't be pinned or in both lists. The lists work with every choice of `leftovers`, and win even if the groups are unchanged.
+
+A resting label only comes back by a pin or with `:rest`. With `:rest`, the pins, the best labeling and the empty groups are settled first, whatever resting labels remember. The groups that still have no label then get these, unless they're away or leaving:
+1. Resting labels that remember some of their members, so that the most members in all are with a label that remembers them. Weights don't count here.
+2. Leftover old labels, as with `:reassign`.
+3. The other resting labels, longest resting first.
+4. Fresh labels.
+
+Moves, `joined`, `left`, the kept weight, splits and merges only compare the old groups with the new. So a member that only a resting label remembered has joined.
+
+## Saving
+`snapshot()` returns all that a labeling remembers, as a plain `Snapshot { groups, retired, resting }`. It can be written as JSON if your labels and members can.
+
+```stet
+text = json.encode(today.labeling.snapshot())
+restored = Labeling<Text, Int>.restore(json.decode<Snapshot<Text, Int>>(text))
+```
+
+`retired` and `resting` may be left out, so groups and retired labels that you saved before still restore, as they do with `Labeling<Text, Int>.new(groups, retired)`. To start with spare owners, make one by hand, such as `Snapshot { groups: [], resting: [Group { label: "Di", members: [] }] }`. Restoring refuses a label that's listed twice among those in use and resting or is also retired, and a member that's listed twice among the groups or by one resting label.
 
 ## Speed
 A million members in 100,000 groups take about 0.2 s when the new groups resemble the old ones. If the two are unrelated, that's about 1 s with equal weights, and 5 to 20 s with unequal ones. Ten million members in a million groups take about 4 s, or 35 s if unrelated. test/large.stet times several shapes.
+
+Bringing back 50,000 labels among a million members takes about as long as regrouping that many: 0.2 s, or 0.6 s if the new groups are unrelated to what they remember. test/resting.stet times both. Each call copies what the resting labels remember.
 
 Many tiny, unrelated groups are slowest: a million members in groups of three can take a minute. Breaking ties seldom adds more than 0.3 s to a million members, but can add a few seconds if hundreds of labels all tie for the same groups. Each call also takes about 0.5 s for every million labels that have been retired.
 
 ## What's proved
 Valid input gets a result.
 - `regroup` always ends, and never panics.
-- It succeeds if no member is listed twice, the weights are as described above, the pins can all be honored, and `fresh_label` has enough labels and repeats none. One for each new group, old label and retired label is always enough.
-- A repeated member or a pin that can't be honored is always refused. So is a bad weight, unless its member joins or leaves. Any `Problem` from `regroup` or `Labeling.new` names a fault that the input really has. For `:out_of_labels`, that only means that `fresh_label` ran out short of the number above.
+- It succeeds if no member is listed twice, the weights are as described above, the pins can all be honored, `away` and `leaving` are as described above, and `fresh_label` has enough labels and repeats none. One for each new group and each old, resting or retired label is always enough.
+- A repeated member, a pin that can't be honored or a label that can't be away or leaving is always refused. So is a bad weight, unless its member joins or leaves. Any `Problem` from `regroup` or `Labeling.new` names a fault that the input really has. For `:out_of_labels`, that only means that `fresh_label` ran out short of the number above.
 
 Every result keeps these rules.
 - The groups come back as they were given. Each has one label, and no label goes to two groups.
-- Every pin is honored.
-- An old label that no new group has is retired, and no later regrouping brings it back.
-- With `:reassign`, no label retires in a regrouping that takes a fresh one.
-- No other labeling that honors the pins keeps more weight in place, or the same weight and more members, or the same of both and more old labels with a member of their own.
-- If the groups are unchanged apart from their order, and no pin says otherwise, every label stays, even on an empty group. Nobody moves, and no fresh label is needed.
-- `moves` lists exactly the members whose label changed, each once, with its weight and its old and new label. `joined`, `left` and the history's `retired` and `created` are exact too, with no repeats, and so is `kept_weight`.
+- Every pin is honored, and no label that's away or leaving has a group.
+- Every label that you've had is exactly one of in use, resting and retired. No later regrouping brings a retired one back.
+- The labels that retire are those that are leaving and, except with `:rest`, the old groups' labels that get no group and aren't away.
+- The other labels that get no group rest, longest resting first and then in the order of the old groups, and each remembers just the members of its last group.
+- With `:reassign`, only leaving labels retire in a regrouping that takes a fresh one. With `:rest`, only those that are away are left resting in one.
+- Without `:rest`, only a pin brings a resting label back.
+- No other labeling that honors the pins and the two lists keeps more weight in place, or the same weight and more members, or the same of both and more old labels with a member of their own.
+- If the groups are unchanged apart from their order, and no pin or list says otherwise, every label stays, even on an empty group. Nobody moves, and no fresh label is needed.
+- `moves` lists exactly the members whose label changed, each once, with its weight and its old and new label. `joined`, `left` and the history's `retired`, `created`, `began_resting` and `came_back` are exact too, with no repeats, and so is `kept_weight`.
 - The history lists each split and merge once, and none that didn't happen. Each has all its shares once, heaviest first, with their true sizes and weights.
+
+A labeling's snapshot always restores, and gives back the very same labeling, in every order that a later call could depend on. So it gives the same answers.
 
 The search also checks its own answer on every call, and it's proved that the check always passes. When the search is slow, an auction is tried. Its answer is only used if it passes that check, and otherwise the search carries on.
 
@@ -74,14 +110,15 @@ The search also checks its own answer on every call, and it's proved that the ch
 - **Types.** They cover Text or Int labels with Text or Int members, u32 labels with tuples for members, and one record type used for both. Other types run the same code, and one more line in proved.stet has the prover try another pair.
 - **Your two functions.** They cover any weights and any fresh labels, as long as `weight_of` and `fresh_label` return, and `fresh_label` has no effects.
 - **Time and memory.** They set no limit on either, and assume that memory doesn't run out.
-- **Saving.** A retired label is only remembered between runs if you save and restore it.
+- **Saving.** A resting or retired label is only remembered between runs if you save and restore it. The proof goes from a labeling to its `Snapshot` and back. Writing that as JSON is only tested.
 
 ## What's only tested
 - That a pool with just enough fresh labels doesn't run out.
-- Which groups get leftover and fresh labels, and that a label only goes to strangers by a pin or with `:reassign`.
+- That resting labels get back the most members that they can. The search is proved to find the best matching, but counting what each label remembers of each group is only tested.
+- Which groups get leftover, resting and fresh labels, and that a label only goes to strangers by a pin, or with `:reassign` or `:rest`.
 - The order of the splits and merges, and that of two shares that weigh the same, the one with more members comes first.
 - That the order of the new groups doesn't decide who moves.
 - That no order of groups or members decides how many labels retire, how many fresh ones are taken, or whether they run out.
 - That the auction finds an answer, and that ordinary groupings are quick. Input that's slow for both the search and the auction can still take quadratic time or worse.
 
-tests/model.tests compares runs of random regroupings with a model that tries every labeling, and tests/wide.tests looks for a better labeling of up to 60 groups, and lists them in random orders. test/large.stet regroups a million members, with equal, uneven and the largest weights, and in long rings of ties. test/growth.stet puts a time limit on regrouping between each pair of four ways to form groups, and on scattering teams. slow/importer.sh, which is run by hand, checks that another project can prove a claim from these.
+tests/model.tests compares runs of random regroupings, with absences and saves, with a model that tries every labeling and every way to bring labels back, and tests/wide.tests looks for a better labeling of up to 60 groups, and lists them in random orders. test/large.stet regroups a million members, with equal, uneven and the largest weights, and in long rings of ties. test/resting.stet brings 50,000 labels back under a time limit, also when many remember the same members. test/growth.stet puts a time limit on regrouping between each pair of four ways to form groups, and on scattering teams. slow/importer.sh, which is run by hand, checks that another project can prove a claim from these.
