@@ -130,7 +130,6 @@ fn settled_draft<Label: Key + Copy + Owned, Member: Key + Copy + Owned>(
   give_pinned_labels<Label, Member>(edit draft, pins)
   draft.withhold(absent)
   spec pinned = draft
-  prove every label: Label { draft.withheld.has(label) == absent.has(label) }
   prove every rival: Labeling<Label, Member> {
     if rival.labels.size == after.groups.size and rival.honors(pins, absent) {
       pinned.leads_to(rival.labels)
@@ -138,11 +137,7 @@ fn settled_draft<Label: Key + Copy + Owned, Member: Key + Copy + Owned>(
   }
 
   give_best_matches(edit draft, before.labels, overlaps)
-  spec matched = draft
   give_labels_of_empty_groups(edit draft, before, after)
-  prove every labels: List<Label> {
-    if draft.leads_to(labels) { matched.leads_to(labels) }
-  }
 
   prove every same: Labeling<Label, Member> {
     if same.partition.groups == after.groups
@@ -152,9 +147,7 @@ fn settled_draft<Label: Key + Copy + Owned, Member: Key + Copy + Owned>(
     }
   } by {
     reordering_keeps_overlaps(before, same, after, overlaps)
-    prove pinned.leads_to(same.labels)
     prove every label in before.labels { not draft.bars(label) }
-    prove every pin in pins { before.labels.has(pin.label) }
     draft_restores(draft, before, after, overlaps)
   }
 
@@ -337,7 +330,6 @@ fn give_matched<Label: Key + Copy + Owned>(
   }
 
   for from, found in columns {
-    invariant draft.only_adds(old draft, labels)
     invariant every to, given in draft.labels {
       given == (old draft).labels[to] or any done in 0..from { columns[done] == to }
     }

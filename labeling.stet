@@ -155,15 +155,10 @@ fn partition_of<Label: Owned, Member: Key + Copy + Owned>(
   for at, members in groups {
     invariant rises(group_of.entry_list(), entry => entry.value)
     invariant every done in 0..at { are_distinct(groups[done]) }
-    invariant group_of.keys() == groups[..at].flat_map(group => group)
-    invariant every other, done in group_of { done < at and groups[done].has(other) }
 
     for index, member in members {
       invariant are_distinct(members[..index])
         and rises(group_of.entry_list(), entry => entry.value)
-      invariant every other, done in group_of {
-        (done < at and groups[done].has(other)) or (done == at and members[..index].has(other))
-      }
 
       invariant every done in 0..at {
         every other in groups[done] { group_of.get(other) == done }

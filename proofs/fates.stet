@@ -15,8 +15,6 @@ proof fn no_label_is_lost<Label: Key + Copy + Owned, Member: Key + Copy + Owned>
   }
 
   prove every at, label in before.labels { before.group_list()[at].label == label }
-  prove every group in before.resting + before.group_list() { after.has_had(group.label) }
-  prove every group in after.resting { before.has_had(group.label) }
 }
 
 proof fn resting_labels_rest<Label: Key + Copy + Owned, Member: Key + Copy + Owned>(

@@ -21,7 +21,4 @@ pub proof fn snapshot_decides_labeling<Label: Key + Copy + Owned, Member: Key + 
 
   maps_go_by_entries()
   prove one.partition.group_of.keys() == other.partition.group_of.keys()
-  prove every at in 0..one.partition.group_of.size {
-    one.partition.group_of.value_at(at) == other.partition.group_of.value_at(at)
-  }
 }
