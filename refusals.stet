@@ -23,7 +23,7 @@ pub spec fn Problem.is_true_of<Label: Key + Copy + Owned, Member: Key + Copy + O
     :unknown_label(_) | :away_and_leaving(_) | :pinned_but_absent(_) =>
       @is_true_of_absences(before, pins, away, leaving)
     :out_of_labels | :repeated_fresh_label(_) => true
-    :duplicate_resting_label(_) => false
+    :duplicate_resting_label(_) | :two_new_names(_) | :name_taken(_) => false
   }
 }
 

@@ -16,6 +16,7 @@ part overlaps
 part problem
 part refusals
 part remembered
+part renaming
 part rules
 part snapshot
 part proofs/fates, proofs/optimal, proofs/saving, proofs/shares, proofs/tally, proofs/unchanged
