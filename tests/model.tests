@@ -1,7 +1,7 @@
 // Compares runs of random regroupings with slow answers that follow the words of the spec.
 import json
 import random { Rng }
-import regroup { Group, Labeling, Leftovers, Move, Pin, Regrouping, Share, Snapshot }
+import regroup { Group, Labeling, Leftovers, Move, Pin, Regrouping, Renaming, Share, Snapshot }
 import ./helpers { numbered, teams }
 
 const member_count = 9
@@ -272,8 +272,70 @@ fn saved_and_restored(labeling: Labeling<Text, Int>) -> Labeling<Text, Int> {
   Labeling<Text, Int>.restore(json.decode<Snapshot<Text, Int>>(json.encode(labeling.snapshot())))
 }
 
+// The names are mostly ones that labels have, so that swaps, repeats and clashes are all common.
+fn random_renamings(edit rng: Rng, labeling: Labeling<Text, Int>) -> List<Renaming<Text>> {
+  var known = labeling.labels + resting_labels(labeling)
+  rng.shuffle(edit known)
+  known.truncate(rng.below(5))
+  var names = known + List.filled_by(2, _ => "new{rng.below(30)}")
+  rng.shuffle(edit names)
+  var renamings = List.filled_by(known.size, at => Renaming { from: known[at], to: names[at] })
+
+  names += labeling.labels + resting_labels(labeling) + labeling.retired.keys()
+  while rng.chance(0.3) {
+    renamings.push(Renaming {
+      from: names[rng.below(names.size)],
+      to: names[rng.below(names.size)],
+    })
+  }
+
+  if rng.choice(renamings) is some(repeat) and rng.chance(0.3) { renamings.push(repeat) }
+  rng.shuffle(edit renamings)
+  renamings
+}
+
+// Renames by editing a saved value. Returns none if the list has to be refused.
+fn renamed_by_hand(
+  before: Labeling<Text, Int>,
+  renamings: [Renaming<Text>],
+) -> Labeling<Text, Int>? {
+  known = before.labels + resting_labels(before)
+  var saved = before.snapshot()
+  for Renaming { from, to } in renamings {
+    if renamings.any(other => other.from == from and other.to != to) { return none }
+    at = try known.find(from)
+    count = saved.groups.size
+    if at < count { saved.groups[at].label = to } else { saved.resting[at - count].label = to }
+  }
+
+  names = (saved.groups + saved.resting).map(group => group.label)
+  saved.retired.extend(known.filter(label => not names.has(label)))
+  Labeling<Text, Int>.restore(saved) catch _ { return none }
+}
+
+// Returns the renamed labeling, or the same one if the list was refused.
+fn expect_right_renaming(edit rng: Rng, before: Labeling<Text, Int>) -> Labeling<Text, Int> {
+  renamings = random_renamings(edit rng, before)
+  expected = renamed_by_hand(before, renamings)
+  after = before.rename(renamings) catch _ {
+    expect expected is none
+    return before
+  }
+
+  expect expected is some(by_hand) and after.snapshot() == by_hand.snapshot() and after == by_hand
+
+  groups = after.groups().map(group => group.members)
+  for leftovers in Leftovers.all {
+    same = after.regroup(groups, member => member % 2, _ => none, [], leftovers)
+    expect same.labeling == after and same.moves.is_empty()
+  }
+
+  after
+}
+
 test "a run of regroupings agrees with the model" (seed: u64, leftovers: Leftovers) {
   absence_chance = each(0.0, 0.25)
+  does_rename = each(false, true)
   var rng = random.new(seed), current = teams([])
   var ever_had = Set<Text>(), ever_retired = List<Text>()
   for round in 0..6 {
@@ -316,6 +378,14 @@ test "a run of regroupings agrees with the model" (seed: u64, leftovers: Leftove
     expect_right_moves(before, result, weights)
     expect_right_history(before, result, weights)
     current = result.labeling
+
+    if does_rename {
+      had = current.labels + resting_labels(current)
+      current = expect_right_renaming(edit rng, current)
+      names = current.labels + resting_labels(current)
+      ever_had.extend(names)
+      ever_retired.extend(had.filter(label => not names.has(label)))
+    }
   }
 }
 
