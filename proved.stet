@@ -1,5 +1,5 @@
 // Laws about whole regroupings. This file is only here for its proofs, and users can't import it.
-import ./regroup { Group, Labeling, Leftovers, Pin, Problem, Regrouping }
+import ./regroup { Group, Labeling, Leftovers, Pin, Problem, Regrouping, Renaming }
 
 // The arguments of one call. Tables stand for its two functions, since a function that takes a
 // closure is only proved for those that it's given.
@@ -102,12 +102,52 @@ pub fn saved_and_restored<Label: Key + Copy + Owned, Member: Key + Copy + Owned>
   restored
 }
 
+// Renamed labels stay on their groups if those don't change, and no fresh label is needed.
+pub fn rename_then_regroup<Label: Key + Copy + Owned, Member: Key + Copy + Owned>(
+  start: Labeling<Label, Member>,
+  renamings: [Renaming<Label>],
+  request: Request<Label, Member>,
+) -> Regrouping<Label, Member> {
+  claim never panics
+  claim terminates
+  claim never fails :out_of_labels
+  claim if succeeds { result.moves.is_empty() }
+  claim if succeeds {
+    every member: Member {
+      if start.label_of(member) is some(label) {
+        result.labeling.label_of(member) == regroup.name_after(renamings, label)
+      }
+    }
+  }
+
+  claim if succeeds {
+    every label in start.labels {
+      result.labeling.labels.has(regroup.name_after(renamings, label))
+    }
+  }
+
+  renamed = start.rename(renamings)
+  groups = start.groups().map(group => group.members)
+  prove renamed.reorders(renamed) and renamed.honors([], [])
+  after = renamed.regroup(
+    groups,
+    member => request.weights.get(member) else 0,
+    n => request.fresh_labels.get(n),
+    leftovers: request.leftovers,
+  )
+
+  prove after.labeling.reorders(renamed)
+  prove every label in start.labels { renamed.labels.has(regroup.name_after(renamings, label)) }
+  after
+}
+
 // Generic code is only proved for the types that it's used with. A run reaches all of the package
 // and the laws above, so each function at the end of this file proves them for one pair of types.
 pub data Run<Label: Key + Copy + Owned, Member: Key + Copy + Owned> {
   groups: List<Group<Label, Member>>,
   retired: List<Label>,
   resting: List<Group<Label, Member>>,
+  renamings: List<Renaming<Label>>,
   label: Label,
   first: Request<Label, Member>,
   later: List<Request<Label, Member>>,
@@ -115,6 +155,7 @@ pub data Run<Label: Key + Copy + Owned, Member: Key + Copy + Owned> {
 
 fn Run.play(self) -> Bool {
   start = Labeling<Label, Member>.new(@groups, @retired, @resting)
+  _ = rename_then_regroup(start, @renamings, @first)
   drop_then_regroup(saved_and_restored(start), @label, @first, @later)
 }
 

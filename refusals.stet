@@ -1,4 +1,4 @@
-// What the input has to be for `regroup` to accept it, or to refuse it. None of this is compiled.
+// What the input has to be for a call to accept it, or to refuse it. None of this is compiled.
 part of regroup
 
 // The input really has the fault that this names. The claims on `regroup` deal with `fresh_label`
@@ -72,6 +72,44 @@ pub spec fn Labeling.can_do_without(
   (every label in away + leaving {
     (@labels.has(label) or @is_resting(label)) and not is_pinned(label, pins)
   }) and every label in away { not leaving.has(label) }
+}
+
+pub spec fn Problem.is_true_of_renamings<Label: Key + Copy + Owned, Member: Key + Copy + Owned>(
+  self,
+  before: Labeling<Label, Member>,
+  renamings: [Renaming<Label>],
+) -> Bool {
+  known = before.in_use_or_resting()
+  match self {
+    :unknown_label(label) => not before.has_had(label)
+      and any renaming in renamings { renaming.from == label }
+    :retired_label(label) => before.retired.has(label)
+      and any renaming in renamings { renaming.from == label or renaming.to == label }
+    :two_new_names(label) => any one in renamings {
+      any other in renamings {
+        one.from == label and other.from == label and one.to != other.to
+      }
+    }
+    :name_taken(name) => any at, label in known {
+      name_after(renamings, label) == name
+        and any earlier in 0..at { name_after(renamings, known[earlier]) == name }
+    }
+    else => false
+  }
+}
+
+// Each label that's renamed is in use or resting, and is only given one name.
+pub spec fn Labeling.knows_whom_to_rename(self, renamings: [Renaming<Label>]) -> Bool {
+  every one in renamings {
+    @in_use_or_resting().has(one.from)
+      and every other in renamings { other.from != one.from or other.to == one.to }
+  }
+}
+
+// After the renamings, each label has a name of its own, which isn't retired.
+pub spec fn Labeling.has_room_for(self, renamings: [Renaming<Label>]) -> Bool {
+  names = @in_use_or_resting().map(label => name_after(renamings, label))
+  are_distinct(names) and every name in names { not @retired.has(name) }
 }
 
 pub spec fn is_listed_twice<Member: Key + Copy + Owned>(

@@ -9,10 +9,42 @@ pub data Renaming<Label: Owned> { from: Label, to: Label }
 // An old name that no label has any more retires, so that it's never taken as a fresh one.
 pub fn Labeling.rename(self, renamings: [Renaming<Label>]) -> Labeling<Label, Member>
     fails Problem<Label, Member> {
+  claim never panics
+  claim succeeds == (@knows_whom_to_rename(renamings) and @has_room_for(renamings))
+  claim if fails problem { problem.is_true_of_renamings(self, renamings) }
+
+  // Only the names change, and each label keeps its place.
+  claim if succeeds { identical(result.partition, @partition) }
+  claim if succeeds {
+    result.labels == @labels.map(label => name_after(renamings, label))
+  }
+
+  claim if succeeds {
+    result.resting.size == @resting.size and every at, group in @resting {
+      result.resting[at].label == name_after(renamings, group.label)
+        and result.resting[at].members == group.members
+    }
+  }
+
+  // No name is forgotten, and none retires while a label has it.
+  claim if succeeds {
+    every label: Label {
+      result.retired.has(label) == (@has_had(label) and not result.in_use_or_resting().has(label))
+    }
+  }
+
+  // No retired name comes back. A Labeling's own claims say that no two labels share a name.
+  claim if succeeds {
+    every label in @retired { result.retired.has(label) }
+  }
+
   new_names = new_names_of(self, renamings)
   old_names = @known_labels()
   var taken = Set<Label>()
-  for label in old_names {
+  for at, label in old_names {
+    invariant taken.keys() == old_names[..at].map(done => name_after(renamings, done))
+    invariant every done in old_names[..at] { not @retired.has(name_after(renamings, done)) }
+
     name = name_in(new_names, label)
     if @retired.has(name) { fail :retired_label(name) }
     if not taken.add(name) { fail :name_taken(name) }
@@ -20,7 +52,7 @@ pub fn Labeling.rename(self, renamings: [Renaming<Label>]) -> Labeling<Label, Me
 
   var retired = copy @retired
   retired.extend(old_names.filter(label => not taken.has(label)))
-  Labeling {
+  renamed = Labeling {
     labels: @labels.map(label => name_in(new_names, label)),
     resting: @resting.map(group => Group {
       label: name_in(new_names, group.label),
@@ -29,6 +61,15 @@ pub fn Labeling.rename(self, renamings: [Renaming<Label>]) -> Labeling<Label, Me
     retired,
     partition: @partition,
   }
+
+  prove renamed.in_use_or_resting() == taken.keys()
+  prove every label: Label { renamed.in_use_or_resting().has(label) == taken.has(label) }
+  prove every label: Label {
+    @has_had(label) == (old_names.has(label) or @retired.has(label))
+  }
+
+  prove every label in @retired { not taken.has(label) }
+  renamed
 }
 
 // Returns the new name of each label that's listed.
@@ -36,9 +77,24 @@ fn new_names_of<Label: Key + Copy + Owned, Member: Key + Copy + Owned>(
   before: Labeling<Label, Member>,
   renamings: [Renaming<Label>],
 ) -> Map<Label, Label> fails Problem<Label, Member> {
+  claim never panics
+  claim succeeds == before.knows_whom_to_rename(renamings)
+  claim if fails problem { problem.is_true_of_renamings(before, renamings) }
+  claim if succeeds {
+    every label: Label { name_in(result, label) == name_after(renamings, label) }
+  }
+
   known = Set.of(before.known_labels())
   var new_names = Map<Label, Label>()
-  for Renaming { from, to } in renamings {
+  for at, Renaming { from, to } in renamings {
+    invariant every done in renamings[..at] {
+      known.has(done.from) and new_names.get(done.from) == done.to
+    }
+
+    invariant every label, name in new_names {
+      any done in renamings[..at] { done.from == label and done.to == name }
+    }
+
     if before.retired.has(from) { fail :retired_label(from) }
     if not known.has(from) { fail :unknown_label(from) }
     if new_names.put(from, to) is some(earlier) and earlier != to { fail :two_new_names(from) }

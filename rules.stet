@@ -1,4 +1,4 @@
-// The terms that the claims on `regroup` are written in. None of this is compiled.
+// The terms that the claims on `regroup` and `rename` are written in. None of this is compiled.
 part of regroup
 
 // Each pinned label has its group, and no absent label has one.
@@ -65,6 +65,18 @@ pub spec fn Labeling.reuses_first(
 
 pub spec fn is_pinned<Label: Key + Copy + Owned>(label: Label, pins: [Pin<Label>]) -> Bool {
   any pin in pins { pin.label == label }
+}
+
+// The name that a label has after these renamings.
+pub spec fn name_after<Label: Key + Copy + Owned>(
+  renamings: [Renaming<Label>],
+  label: Label,
+) -> Label {
+  if renamings.find_where(renaming => renaming.from == label) is some(at) {
+    renamings[at].to
+  } else {
+    label
+  }
 }
 
 // Each member whose label changed is listed once, with both its labels, and nobody else is.
