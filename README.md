@@ -37,7 +37,7 @@ Labels and members can be of any type that can be a Map's key, can be copied and
 
 | Field of the result | What it is |
 |-|-|
-| `labeling` | The new groups with their labels. It has `labels`, `groups()`, `label_of(member)`, `resting`, `retired` and `snapshot()`. |
+| `labeling` | The new groups with their labels. It has `labels`, `groups()`, `label_of(member)`, `resting`, `retired`, `rename(renamings)` and `snapshot()`. |
 | `moves` | Each member whose label changed, with both labels and its weight. |
 | `joined`, `left` | The members that are only in the new groups, or only in the old ones. They aren't moves. |
 | `kept_weight` | The weight of the members that kept their label. |
@@ -66,6 +66,24 @@ A resting label only comes back by a pin or with `:rest`. With `:rest`, the pins
 
 Moves, `joined`, `left`, the kept weight, splits and merges only compare the old groups with the new. So a member that only a resting label remembered has joined.
 
+## Renaming
+`rename` returns a labeling in which some labels have new names, and leaves the one that you started from unchanged.
+
+```stet
+named = today.labeling.rename([Renaming { from: "new0", to: "Bo" }])
+```
+
+A label in use keeps its group, and a resting one keeps what it remembers and its place. There are no moves and no history. The renamings in a list all happen at once, so two labels can swap names. Repeating a renaming is harmless, and so is renaming a label to the name that it has.
+
+**An old name retires,** unless the same list gives it to another label. So it's never taken as a fresh one, and a later call can't rename a label back to it.
+
+| The whole list is refused if | With |
+|-|-|
+| It renames a label that's neither in use nor resting. | `:unknown_label`, or `:retired_label` if that's retired |
+| It gives one label two different names. | `:two_new_names` |
+| A new name is retired. | `:retired_label` |
+| Two labels, in use or resting, would have the same name. | `:name_taken` |
+
 ## Saving
 `snapshot()` returns all that a labeling remembers, as a plain `Snapshot { groups, retired, resting }`. It can be written as JSON if your labels and members can.
 
@@ -81,6 +99,8 @@ A million members in 100,000 groups take about 0.2 s when the new groups resembl
 
 Bringing back 50,000 labels among a million members takes about as long as regrouping that many: 0.2 s, or 0.6 s if the new groups are unrelated to what they remember. test/resting.stet times both. Each call copies what the resting labels remember.
 
+Renaming 50,000 labels among a million members takes about 0.03 s, or 0.1 s if the members are texts, which is a quarter or less of the time to regroup them. test/renaming.stet compares the two. Each call copies all the members, so put many renamings in one list.
+
 Many tiny, unrelated groups are slowest: a million members in groups of three can take a minute. Breaking ties seldom adds more than 0.3 s to a million members, but can add a few seconds if hundreds of labels all tie for the same groups. Each call also takes about 0.5 s for every million labels that have been retired.
 
 ## What's proved
@@ -89,7 +109,7 @@ Valid input gets a result.
 - It succeeds if no member is listed twice, the weights are as described above, the pins can all be honored, `away` and `leaving` are as described above, and `fresh_label` has enough labels and repeats none. One for each new group and each old, resting or retired label is always enough.
 - A repeated member, a pin that can't be honored or a label that can't be away or leaving is always refused. So is a bad weight, unless its member joins or leaves. Any `Problem` from `regroup` or `Labeling.new` names a fault that the input really has. For `:out_of_labels`, that only means that `fresh_label` ran out short of the number above.
 
-Every result keeps these rules.
+Every regrouping keeps these rules.
 - The groups come back as they were given. Each has one label, and no label goes to two groups.
 - Every pin is honored, and no label that's away or leaving has a group.
 - Every label that you've had is exactly one of in use, resting and retired. No later regrouping brings a retired one back.
@@ -101,6 +121,12 @@ Every result keeps these rules.
 - If the groups are unchanged apart from their order, and no pin or list says otherwise, every label stays, even on an empty group. Nobody moves, and no fresh label is needed.
 - `moves` lists exactly the members whose label changed, each once, with its weight and its old and new label. `joined`, `left` and the history's `retired`, `created`, `began_resting` and `came_back` are exact too, with no repeats, and so is `kept_weight`.
 - The history lists each split and merge once, and none that didn't happen. Each has all its shares once, heaviest first, with their true sizes and weights.
+
+`rename` always ends, and never panics.
+- It refuses just the lists that are described above, and its `Problem` names a fault that the list really has.
+- Each listed label gets its new name, and the others keep theirs. No group's members change, nor anything that a resting label remembers, nor the order of either.
+- No two labels share a name, and no retired name comes back. The names that retire are just the old ones that no label has any more.
+- If you then regroup with the same groups, with no pins and nobody away or leaving, nobody moves and no fresh label is needed. Each member has its label's new name, and each label that was in use still is.
 
 A labeling's snapshot always restores, and gives back the very same labeling, in every order that a later call could depend on. So it gives the same answers.
 
@@ -117,8 +143,9 @@ The search also checks its own answer on every call, and it's proved that the ch
 - That resting labels get back the most members that they can. The search is proved to find the best matching, but counting what each label remembers of each group is only tested.
 - Which groups get leftover, resting and fresh labels, and that a label only goes to strangers by a pin, or with `:reassign` or `:rest`.
 - The order of the splits and merges, and that of two shares that weigh the same, the one with more members comes first.
+- The order in which old names retire, and that a renamed label stays on the very same empty group when there are several.
 - That the order of the new groups doesn't decide who moves.
 - That no order of groups or members decides how many labels retire, how many fresh ones are taken, or whether they run out.
 - That the auction finds an answer, and that ordinary groupings are quick. Input that's slow for both the search and the auction can still take quadratic time or worse.
 
-tests/model.tests compares runs of random regroupings, with absences and saves, with a model that tries every labeling and every way to bring labels back, and tests/wide.tests looks for a better labeling of up to 60 groups, and lists them in random orders. test/large.stet regroups a million members, with equal, uneven and the largest weights, and in long rings of ties. test/resting.stet brings 50,000 labels back under a time limit, also when many remember the same members. test/growth.stet puts a time limit on regrouping between each pair of four ways to form groups, and on scattering teams. slow/importer.sh, which is run by hand, checks that another project can prove a claim from these.
+tests/model.tests compares runs of random regroupings, with absences, renamings and saves, with a model that tries every labeling and every way to bring labels back, and tests/wide.tests looks for a better labeling of up to 60 groups, and lists them in random orders. test/large.stet regroups a million members, with equal, uneven and the largest weights, and in long rings of ties. test/resting.stet brings 50,000 labels back under a time limit, also when many remember the same members. test/growth.stet puts a time limit on regrouping between each pair of four ways to form groups, and on scattering teams. slow/importer.sh, which is run by hand, checks that another project can prove a claim from these.
