@@ -61,6 +61,7 @@ fn Pairing.new(found: Certificate, edges: [Edge]) -> Pairing {
 
   var holders = List<Size?>.filled(found.column_prices.size, none)
   for row, column in found.columns {
+    // `holders` is the inverse of the rows that are done.
     invariant every done in 0..row {
       if found.columns[done] is some(taken) { holders.get(taken) == some(some(done)) }
     }

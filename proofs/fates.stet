@@ -13,8 +13,6 @@ proof fn no_label_is_lost<Label: Key + Copy + Owned, Member: Key + Copy + Owned>
   claim every label: Label {
     after.has_had(label) == (before.has_had(label) or after.labels.has(label))
   }
-
-  prove every at, label in before.labels { before.group_list()[at].label == label }
 }
 
 proof fn resting_labels_rest<Label: Key + Copy + Owned, Member: Key + Copy + Owned>(

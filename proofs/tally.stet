@@ -102,6 +102,7 @@ proof fn overlaps_count_labels<Label: Key + Copy + Owned, Member: Key + Copy + O
     }
   }
 
+  // A label keeps a member just when one of its overlaps stays.
   prove every label in before.labels {
     before.keeps_a_member(label, after)
       == any overlap in overlaps { overlap.keeps(label, before.labels, after.labels) }
