@@ -106,8 +106,9 @@ Many tiny, unrelated groups are slowest: a million members in groups of three ca
 ## What's proved
 Valid input gets a result.
 - `regroup` always ends, and never panics.
-- It succeeds if no member is listed twice, the weights are as described above, the pins can all be honored, `away` and `leaving` are as described above, and `fresh_label` has enough labels and repeats none. One for each new group and each old, resting or retired label is always enough.
-- A repeated member, a pin that can't be honored or a label that can't be away or leaving is always refused. So is a bad weight, unless its member joins or leaves. Any `Problem` from `regroup` or `Labeling.new` names a fault that the input really has. For `:out_of_labels`, that only means that `fresh_label` ran out short of the number above.
+- It succeeds if the groups, weights, pins, `away` and `leaving` are as described above, and `fresh_label` has enough labels and repeats none. What's proved to be enough is one for each new group, plus one for each old, resting or retired label.
+- A repeated member, a pin that can't be honored or a label that can't be away or leaving is always refused. So is a bad weight, unless its member joins or leaves.
+- Any `Problem` from `regroup` or `Labeling.new` names a fault that the input really has. For `:out_of_labels`, it's only proved that `fresh_label` had fewer labels than the number above, and not that a group needed one.
 
 Every regrouping keeps these rules.
 - The groups come back as they were given. Each has one label, and no label goes to two groups.
@@ -115,10 +116,10 @@ Every regrouping keeps these rules.
 - Every label that you've had is exactly one of in use, resting and retired. No later regrouping brings a retired one back.
 - The labels that retire are those that are leaving and, except with `:rest`, the old groups' labels that get no group and aren't away.
 - The other labels that get no group rest, longest resting first and then in the order of the old groups, and each remembers just the members of its last group.
-- With `:reassign`, only leaving labels retire in a regrouping that takes a fresh one. With `:rest`, only those that are away are left resting in one.
+- With `:reassign`, a fresh label is only taken once every old label has a group, or is away or leaving. With `:rest`, that goes for the resting labels too.
 - Without `:rest`, only a pin brings a resting label back.
-- No other labeling that honors the pins and the two lists keeps more weight in place, or the same weight and more members, or the same of both and more old labels with a member of their own.
-- If the groups are unchanged apart from their order, and no pin or list says otherwise, every label stays, even on an empty group. Nobody moves, and no fresh label is needed.
+- No other labeling that honors the pins, `away` and `leaving` keeps more weight in place, or the same weight and more members, or the same of both and more old labels with a member of their own.
+- If the groups are unchanged apart from their order, and no pin, `away` or `leaving` says otherwise, every label stays, even on an empty group. Nobody moves, and no fresh label is needed.
 - `moves` lists exactly the members whose label changed, each once, with its weight and its old and new label. `joined`, `left` and the history's `retired`, `created`, `began_resting` and `came_back` are exact too, with no repeats, and so is `kept_weight`.
 - The history lists each split and merge once, and none that didn't happen. Each has all its shares once, heaviest first, with their true sizes and weights.
 
@@ -128,14 +129,14 @@ Every regrouping keeps these rules.
 - No two labels share a name, and no retired name comes back. The names that retire are just the old ones that no label has any more.
 - If you then regroup with the same groups, with no pins and nobody away or leaving, nobody moves and no fresh label is needed. Each member has its label's new name, and each label that was in use still is.
 
-A labeling's snapshot always restores, and gives back the very same labeling, in every order that a later call could depend on. So it gives the same answers.
+A labeling's snapshot always restores, and gives back the very same labeling, with everything in the same order. So it gives the same answers.
 
-The search also checks its own answer on every call, and it's proved that the check always passes. When the search is slow, an auction is tried. Its answer is only used if it passes that check, and otherwise the search carries on.
+`regroup` has two ways to find the best labeling: a search, and an auction that's tried when the search is slow. The search is proved to find it. The auction's answer is checked on every call, and if that check fails, the search carries on.
 
 ### Where the proofs stop
 - **Types.** They cover Text or Int labels with Text or Int members, u32 labels with tuples for members, and one record type used for both. Other types run the same code, and one more line in proved.stet has the prover try another pair.
 - **Your two functions.** They cover any weights and any fresh labels, as long as `weight_of` and `fresh_label` return, and `fresh_label` has no effects.
-- **Time and memory.** They set no limit on either, and assume that memory doesn't run out.
+- **Time and memory.** They set no limit on either, and assume that memory doesn't run out. Some input takes far longer than the times under Speed: REVIEWS.md has 400,000 members that take over four minutes.
 - **Saving.** A resting or retired label is only remembered between runs if you save and restore it. The proof goes from a labeling to its `Snapshot` and back. Writing that as JSON is only tested.
 
 ## What's only tested
