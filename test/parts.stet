@@ -1,0 +1,103 @@
+// Checks that the parts of a regrouping take about as long in one call as they do apart.
+import random
+import regroup { Group, Labeling, Regrouping }
+import tasks
+
+// Old groups, and the new ones that their members go to. Members are positions in a list of
+// weights.
+data Change { olds: List<List<Int>>, news: List<List<Int>> }
+
+fn Change.beside(self, other: Change) -> Change {
+  Change { olds: @olds + other.olds, news: @news + other.news }
+}
+
+// Panics if the call takes more processor time than the limit.
+fn timed(
+  name: Str,
+  change: Change,
+  weights: [Int],
+  limit: Duration,
+) -> (Regrouping<Int, Int>, Duration) {
+  before = Labeling<Int, Int>.new(List.filled_by(change.olds.size, label => Group {
+    label,
+    members: change.olds[label],
+  }))
+
+  start = Clock.monotonic()
+  result = tasks.isolated(limits: tasks.Limits { cpu: :total(limit) }, () => {
+    before.regroup(change.news, member => weights[member], n => n)
+  }) catch tasks.StopReport(report) {
+    panic("{name}: {report}")
+  }
+
+  (result, Clock.monotonic() - start)
+}
+
+// This is time on the clock, so other work on the machine can't make a limit tighter.
+fn time_apart(parts: [Change], weights: [Int]) -> Duration {
+  var total = 0s
+  for change in parts { total += timed("a part by itself", change, weights, 60s).1 }
+  total
+}
+
+fn together(name: Str, change: Change, weights: [Int], apart: Duration) -> Regrouping<Int, Int> {
+  (result, time) = timed(name, change, weights, apart * 3)
+  Console.print("{name}: {time.ms()} ms together, {apart.ms()} ms apart")
+  result
+}
+
+fn in_groups_of(size: Size, members: [Int]) -> List<List<Int>> {
+  members.chunks(size).map(group => copy group)
+}
+
+fn members_from(first: Int, count: Size) -> List<Int> { List.filled_by(count, at => first + at) }
+
+fn teams_to_tiers(members: [Int], size: Size, weights: [Int]) -> Change {
+  Change {
+    olds: in_groups_of(size, members),
+    news: in_groups_of(size, members.sorted_by(member => weights[member])),
+  }
+}
+
+fn unchanged(members: [Int]) -> Change {
+  Change { olds: in_groups_of(1, members), news: in_groups_of(1, members) }
+}
+
+fn all_left(members: [Int]) -> Change { Change { olds: in_groups_of(1, members), news: [] } }
+
+fn ratings(count: Size) -> List<Int> {
+  var rng = random.new(7)
+  List.filled_by(count, _ => rng.below(1_000_000))
+}
+
+fn try_a_million_unchanged_groups() {
+  weights = ratings(2_000_000)
+  tiers = teams_to_tiers(members_from(0, 1_000_000), 100, weights)
+  loners = unchanged(members_from(1_000_000, 1_000_000))
+  apart = time_apart([tiers, loners], weights)
+  for (name, change) in [("last", tiers.beside(loners)), ("first", loners.beside(tiers))] {
+    result = together("a million groups of one, listed {name}", change, weights, apart)
+    if result.moves.size != 986_567 { panic("{result.moves.size} members moved") }
+  }
+}
+
+fn try_groups_that_stay_or_leave() {
+  weights = ratings(1_000_000)
+  tiers = teams_to_tiers(members_from(0, 500_000), 50, weights)
+  members = members_from(500_000, 500_000)
+  for (name, loners, kept) in [
+    ("groups of one that stay", unchanged(members), 255_605_795_825),
+    ("groups of one that leave", all_left(members), 5_566_020_256),
+  ] {
+    apart = time_apart([copy tiers, loners], weights)
+    result = together(name, tiers.beside(loners), weights, apart)
+    if (result.kept_weight, result.moves.size) != (kept, 488_885) {
+      panic("{name}: {result.kept_weight} was kept, with {result.moves.size} moves")
+    }
+  }
+}
+
+fn main() {
+  try_a_million_unchanged_groups()
+  try_groups_that_stay_or_leave()
+}
