@@ -11,6 +11,13 @@ fn Change.beside(self, other: Change) -> Change {
   Change { olds: @olds + other.olds, news: @news + other.news }
 }
 
+fn Change.reversed(self) -> Change { Change { olds: @olds.reversed(), news: @news } }
+
+// Puts the last member of one new group in another instead.
+fn Change.send(edit self, from: Size, to: Size) {
+  if @news[from].pop() is some(member) { @news[to].push(member) }
+}
+
 // Panics if the call takes more processor time than the limit.
 fn timed(
   name: Str,
@@ -59,6 +66,19 @@ fn teams_to_tiers(members: [Int], size: Size, weights: [Int]) -> Change {
   }
 }
 
+fn in_shards(count: Size, members: [Int]) -> List<List<Int>> {
+  var groups = List.filled(count, List<Int>())
+  for key, member in members { groups[key % count].push(member) }
+  groups
+}
+
+fn one_more_shard(members: [Int]) -> Change {
+  Change {
+    olds: in_shards(members.size / 10, members),
+    news: in_shards(members.size / 10 + 1, members),
+  }
+}
+
 fn unchanged(members: [Int]) -> Change {
   Change { olds: in_groups_of(1, members), news: in_groups_of(1, members) }
 }
@@ -97,7 +117,36 @@ fn try_groups_that_stay_or_leave() {
   }
 }
 
+// Each part has this many members. Returns the results with the old groups in each order.
+fn tiers_and_shards(count: Size, are_joined: Bool) -> List<Regrouping<Int, Int>> {
+  weights = ratings(count) + List.filled(count, 1000)
+  tiers = teams_to_tiers(members_from(0, count), 4, weights)
+  shards = one_more_shard(members_from(count, count))
+  apart = time_apart([tiers, shards], weights)
+  var change = tiers.beside(shards)
+  if are_joined { change.send(change.news.size - 1, 0) }
+
+  name = if are_joined { "tiers and shards, joined" } else { "tiers and shards" }
+  [
+    together(name, change, weights, apart),
+    together("{name}, in reverse", change.reversed(), weights, apart),
+  ]
+}
+
+fn try_tiers_and_shards() {
+  for result in tiers_and_shards(200_000, are_joined: false) {
+    if result.kept_weight != 25_016_452_085 { panic("{result.kept_weight} was kept") }
+  }
+
+  for result in tiers_and_shards(100_000, are_joined: true) {
+    if (result.kept_weight, result.moves.size) != (12_492_138_482, 164_998) {
+      panic("{result.kept_weight} was kept, with {result.moves.size} moves")
+    }
+  }
+}
+
 fn main() {
+  try_tiers_and_shards()
   try_a_million_unchanged_groups()
   try_groups_that_stay_or_leave()
 }
