@@ -18,6 +18,7 @@
 12. A labeling that's saved and restored gives the same answers as the original.
 13. Renaming changes no group's members, and nothing that a resting label remembers.
 14. If I rename labels and then regroup with the same groups, with no pins and nobody away or leaving, each renamed label in use stays on its group and nobody moves.
+15. Groups that have nothing to do with the others never make a regrouping much slower than its parts are apart. Parts that share no member or group, or are joined by only a few members, take at most three times as long in one call, in any order.
 
 ## Other rules
 - Empty groups are allowed. The labels of old empty groups go to new empty groups, both in the order given, unless they're away or leaving.

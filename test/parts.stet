@@ -145,7 +145,75 @@ fn try_tiers_and_shards() {
   }
 }
 
+type Shape = tiers | large_tiers | shards | shifted | drifted | unrelated | unchanged | all_left
+
+fn Shape.change(self, edit rng: random.Rng, members: [Int], weights: [Int]) -> Change {
+  teams = in_groups_of(10, members)
+  match self {
+    :tiers => teams_to_tiers(members, 4, weights)
+    :large_tiers => teams_to_tiers(members, 25, weights)
+    :shards => one_more_shard(members)
+    :shifted => Change { olds: teams, news: in_groups_of(10, members[5..]) }
+    :drifted => scattered(edit rng, teams, 0.1)
+    :unrelated => scattered(edit rng, teams, 1.0)
+    :unchanged => unchanged(members)
+    :all_left => all_left(members)
+  }
+}
+
+fn scattered(edit rng: random.Rng, olds: [List<Int>], chance: F64) -> Change {
+  var news = List.filled(olds.size, List<Int>())
+  for from, group in olds {
+    for member in group {
+      news[if rng.chance(chance) { rng.below(news.size) } else { from }].push(member)
+    }
+  }
+
+  Change { olds, news }
+}
+
+// Lists the two parts in a random order, with this many members going from one to the other.
+fn mixed(edit rng: random.Rng, first: Change, second: Change, crossings: Size) -> Change {
+  var change = first.beside(second)
+  for _ in 0..crossings {
+    one = rng.below(first.news.size)
+    other = first.news.size + rng.below(second.news.size)
+    if rng.chance(0.5) { change.send(one, other) } else { change.send(other, one) }
+  }
+
+  match rng.below(3) {
+    0 => change.olds.reverse()
+    1 => rng.shuffle(edit change.olds)
+    else => {}
+  }
+
+  change
+}
+
+// The first part is one that the search alone is slow on.
+fn try_mixing(edit rng: random.Rng, first_shape: Shape, second_shape: Shape) {
+  weights = if rng.chance(0.5) or second_shape is :tiers | :large_tiers {
+    ratings(160_000)
+  } else {
+    ratings(40_000) + List.filled(120_000, 1 + rng.below(1_000_000))
+  }
+
+  first = first_shape.change(edit rng, members_from(0, 40_000), weights)
+  second = second_shape.change(edit rng, members_from(40_000, 120_000), weights)
+  apart = time_apart([first, second], weights)
+  for crossings in [0, 1 + rng.below(5)] {
+    if crossings > 0 and second.news.is_empty() { continue }
+    name = "{first_shape} and {second_shape}, joined by {crossings}"
+    _ = together(name, mixed(edit rng, first, second, crossings), weights, apart)
+  }
+}
+
 fn main() {
+  var rng = random.new(1)
+  for first in [Shape.tiers, Shape.large_tiers] {
+    for second in Shape.all { try_mixing(edit rng, first, second) }
+  }
+
   try_tiers_and_shards()
   try_a_million_unchanged_groups()
   try_groups_that_stay_or_leave()
