@@ -32,7 +32,10 @@ fn by_auction(row_count: Size, column_count: Size, edges: [Edge], max_passes: u1
   claim never panics
   claim terminates
   claim if result is some(found) {
-    found.columns.size == row_count and found.adds_up(edges) and are_edges(found.columns, edges)
+    found.columns.size == row_count
+      and found.column_prices.size == column_count
+      and found.adds_up(edges)
+      and are_edges(found.columns, edges)
   }
 
   if max(row_count, column_count) >= max_scale { return none }
@@ -160,34 +163,11 @@ fn Auction.certificate(self, edges: [Edge], scale: Size) -> Certificate {
   var cut: i128 = 0
   while cut < scale - 1 and remainders.has(cut) { cut += 1 }
 
-  var columns = List<Size?>.filled(@rows.size, none)
-  for edge in edges {
-    if @rows[edge.row].partner == edge.column { columns[edge.row] = edge.column }
-  }
-
   Certificate {
-    columns,
+    columns: along_edges(@rows.map(row => row.partner), edges),
     row_prices: @rows.map(row => (row.price + (scale - 1 - cut)) / scale),
     column_prices: @columns.map(column => (column.price + cut) / scale),
   }
-}
-
-// Only prices that are in range go to the check, so that its sums can't overflow.
-fn Certificate.can_be_used(self, edges: [Edge]) -> Bool {
-  proved require are_distinct_pairs(edges),
-    are_in_order(edges, @row_prices.size, @column_prices.size),
-    are_edges(@columns, edges)
-  proved require edges.size <= max_edges, max(@row_prices.size, @column_prices.size) < max_scale
-  claim never panics
-  claim if result { @adds_up(edges) }
-
-  are_in_range(@row_prices) and are_in_range(@column_prices) and @is_valid(edges)
-}
-
-fn are_in_range(prices: [i128]) -> Bool {
-  claim if result { prices.sum() <= prices.size * max_gain }
-
-  prices.all(price => 0 <= price <= max_gain)
 }
 
 spec fn Auction.is_between(self, row_count: Int, column_count: Int) -> Bool {

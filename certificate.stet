@@ -42,6 +42,38 @@ fn Certificate.is_valid(self, edges: [Edge]) -> Bool {
   gain == @row_prices.sum() + @column_prices.sum()
 }
 
+// Only prices that are in range go to the check, so that its sums can't overflow.
+fn Certificate.can_be_used(self, edges: [Edge]) -> Bool {
+  proved require are_distinct_pairs(edges),
+    are_in_order(edges, @row_prices.size, @column_prices.size),
+    are_edges(@columns, edges)
+  proved require edges.size <= max_edges, max(@row_prices.size, @column_prices.size) < max_scale
+  claim never panics
+  claim if result { @adds_up(edges) }
+
+  are_in_range(@row_prices) and are_in_range(@column_prices) and @is_valid(edges)
+}
+
+fn are_in_range(prices: [i128]) -> Bool {
+  claim if result { prices.sum() <= prices.size * max_gain }
+
+  prices.all(price => 0 <= price <= max_gain)
+}
+
+// Leaves out any pair that isn't an edge, as the check requires.
+fn along_edges(partners: [Size?], edges: [Edge]) -> List<Size?> {
+  proved require every edge in edges { edge.row < partners.size }
+  claim never panics
+  claim result.size == partners.size and are_edges(result, edges)
+
+  var columns = List<Size?>.filled(partners.size, none)
+  for edge in edges {
+    if partners[edge.row] == edge.column { columns[edge.row] = edge.column }
+  }
+
+  columns
+}
+
 // Every row and column that's named has a price, and none is so large that a sum would overflow.
 spec fn Certificate.can_be_checked(self, edges: [Edge]) -> Bool {
   edges.size <= max_edges

@@ -7,16 +7,17 @@
 //
 // If gains follow the row or the column, nearly all rows compete with each other, and that takes
 // quadratic time. auction.stet is quick there, though slow on long chains, so it's only the second
-// choice.
+// choice. parts.stet lets that choice be made for each part of the input by itself.
 //
 // The final prices go to the check in certificate.stet, which only passes the best matching. It's
 // proved that they always pass, in the terms of proofs/search.stet. Then ties.stet adds all the
 // pairs that it can without losing any gain.
 
+import graph { UnionFind }
 import random
 import ./frontier { Frontier, Visit }
 
-part auction, certificate, ties
+part auction, certificate, parts, ties
 part proofs/chains, proofs/prices, proofs/search
 
 // Within these limits no total overflows. They allow for all the members that a Map can hold, with
@@ -46,11 +47,7 @@ pub fn best_matching(row_count: Size, column_count: Size, edges: [Edge]) -> List
   claim result.size == row_count and is_best(edges, result)
   claim are_edges(result, edges)
 
-  found = solve(row_count, column_count, edges)
-  if not found.is_valid(edges) {
-    panic("the search ends with prices that show its matching is best")
-  }
-
+  found = solve_in_parts(row_count, column_count, edges) else solve(row_count, column_count, edges)
   with_most_pairs(found, edges)
 }
 
@@ -121,6 +118,7 @@ fn solve(row_count: Size, column_count: Size, edges: [Edge]) -> Certificate {
   claim never panics
   claim terminates
   claim result.columns.size == row_count
+    and result.column_prices.size == column_count
     and result.adds_up(edges)
     and are_edges(result.columns, edges)
 

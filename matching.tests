@@ -154,3 +154,43 @@ test "an auction gives up when the bidding goes on too long" {
   expect by_auction(3, 2, edges, 1) is none
   expect by_auction(3, 2, edges, 100) is not none
 }
+
+// Blocks that share no row or column, with the rows and the columns of all of them shuffled.
+fn random_blocks(edit rng: random.Rng, block_count: Size, size: Size) -> List<Edge> {
+  var rows = List.filled_by(block_count * size, row => Size(row)), columns = copy rows
+  rng.shuffle(edit rows)
+  rng.shuffle(edit columns)
+  var edges = List<Edge>()
+  for block in 0..block_count {
+    for edge in random_edges(edit rng, rng.below(size + 1), rng.below(size + 1)) {
+      row = rows[block * size + edge.row]
+      edges.push(Edge { row, column: columns[block * size + edge.column], gain: edge.gain })
+    }
+  }
+
+  edges.sorted_by(edge => edge.row)
+}
+
+// If the check turned the parts' answer down, the whole would be solved at once, and only be slow.
+test "the parts' answers pass the check, however the columns are numbered" (seed: u64) {
+  var rng = random.new(seed)
+  block_count = rng.below(12)
+  count = block_count * 24
+  edges = random_blocks(edit rng, block_count, 24)
+  found = solve_in_parts(count, count, edges) else panic("it was turned down")
+  expect gain_and_pairs(edges, found.columns).0
+    == gain_and_pairs(edges, solve(count, count, edges).columns).0
+
+  mirrored = edges.map(edge => Edge { ..edge, column: count - 1 - edge.column })
+  again = solve_in_parts(count, count, mirrored) else panic("it was turned down")
+  expect again.columns == found.columns.map(column => column.map(at => Size(count - 1 - at)))
+}
+
+test "rows that compete are in one part, and tiny parts are put together" {
+  var edges = List<Edge>()
+  for row in 0..2000 {
+    edges.push(Edge { row, column: if row % 2 == 0 { 0 } else { row }, gain: 1 })
+  }
+
+  expect parts_of(2000, 2000, edges).map(piece => piece.rows.size) == [1000, 256, 256, 256, 232]
+}
