@@ -99,6 +99,36 @@ fn has_repeats(columns: [Size?], column_count: Size) -> Bool {
   false
 }
 
+// Returns the row that has each column.
+fn holders_of(columns: [Size?], column_count: Size) -> List<Size?> {
+  proved require is_matching(columns)
+  proved require every found in columns {
+    if found is some(column) { column < column_count }
+  }
+
+  claim never panics
+  claim result.size == column_count
+  claim every row, found in columns {
+    if found is some(column) { result[column] == row }
+  }
+
+  claim every column, holder in result {
+    if holder is some(row) { row < columns.size and columns[row] == column }
+  }
+
+  var holders = List<Size?>.filled(column_count, none)
+  for row, column in columns {
+    // `holders` is the inverse of the rows that are done.
+    invariant every done in 0..row {
+      if columns[done] is some(taken) { holders.get(taken) == some(some(done)) }
+    }
+
+    if column is some(taken) { holders[taken] = row }
+  }
+
+  holders
+}
+
 fn is_covered(edge: Edge, row_prices: [i128], column_prices: [i128]) -> Bool {
   edge.gain <= row_prices[edge.row] + column_prices[edge.column]
 }

@@ -7,7 +7,8 @@
 //
 // If gains follow the row or the column, nearly all rows compete with each other, and that takes
 // quadratic time. auction.stet is quick there, though slow on long chains, so it's only the second
-// choice. parts.stet lets that choice be made for each part of the input by itself.
+// choice. parts.stet lets that choice be made for each part of the input by itself, and crowds.stet
+// for parts that only a few edges join.
 //
 // The final prices go to the check in certificate.stet, which only passes the best matching. It's
 // proved that they always pass, in the terms of proofs/search.stet. Then ties.stet adds all the
@@ -17,7 +18,7 @@ import graph { UnionFind }
 import random
 import ./frontier { Frontier, Visit }
 
-part auction, certificate, parts, ties
+part auction, certificate, crowds, parts, ties
 part proofs/chains, proofs/prices, proofs/search
 
 // Within these limits no total overflows. They allow for all the members that a Map can hold, with
@@ -25,11 +26,14 @@ part proofs/chains, proofs/prices, proofs/search
 pub const max_edges = (1 << 32) - 1
 const max_gain: i128 = 1 << 95
 
-// Searches seldom visit more than ten columns for each row. Once they've visited this many, an
-// auction is tried. Its rounds seldom take a hundred passes over the edges, unless it's the slower
-// way. These limits only decide which of the two finds the best matching.
-const visits_per_row = 64
+// Searches seldom visit more than ten columns for each row. Once they've visited this many in a
+// crowd, an auction is tried. Its rounds seldom take a hundred passes over the edges, unless it's
+// the slower way. These limits only decide which of the two finds the best matching.
+const visits_per_row: u8 = 64
 const auction_passes: u16 = 256
+
+// After this many tries, the rows that are still stuck join however long that takes.
+const max_tries = 24
 
 pub type Gain = i128 where 0 < it <= max_gain
 
@@ -111,7 +115,12 @@ pub spec fn rises<T: Exact>(items: [T], key: fn(T) -> Int) -> Bool {
   }
 }
 
-fn solve(row_count: Size, column_count: Size, edges: [Edge]) -> Certificate {
+fn solve(
+  row_count: Size,
+  column_count: Size,
+  edges: [Edge],
+  patience: u8 = visits_per_row,
+) -> Certificate {
   proved require are_distinct_pairs(edges),
     are_in_order(edges, row_count, column_count),
     edges.size <= max_edges
@@ -123,28 +132,36 @@ fn solve(row_count: Size, column_count: Size, edges: [Edge]) -> Certificate {
     and are_edges(result.columns, edges)
 
   var solver = Solver.new(row_count, column_count, edges)
+  var waiting = solver.free_rows(), were_sold = List.filled(row_count, false)
+  var doublings = 0, visits_left: i128? = none
+  for tries in 0..max_tries {
+    invariant solver.rows.size == row_count and solver.columns.size == column_count
+    invariant are_rows_of(solver.rows, edges) and solver.only_lacks(waiting)
+    invariant were_sold.size == row_count and 0 <= doublings <= tries
 
-  // If rows join in order, each may search back over all the others, as when ranges of keys have
-  // shifted. A shuffle makes such a chain take n log n steps. Its seed is fixed, so answers repeat.
-  var order = List.filled_by(row_count, row => row), rng = random.new(0)
-  rng.shuffle(edit order)
-  prove order.all_distinct(row => row) and every row in 0..row_count { order.has(row) }
-  var visits_left = visits_per_row * row_count
-  for at, row in order {
-    // These prices show that the matching is the best one of the rows that have joined.
-    invariant solver.is_sound() and solver.is_settled_but_for(none)
-    invariant every done in 0..at { solver.covers(order[done]) }
-    invariant every later in at..order.size { solver.has_yet_to_join(order[later]) }
+    waiting = solver.join_each(waiting, Int(patience) << doublings, visits_left)
 
-    solver.join(row)
-    if visits_left > 0 {
-      visits_left -= solver.visited.size
-      if visits_left <= 0 {
-        if by_auction(row_count, column_count, edges, auction_passes) is some(sold) { return sold }
-      }
+    // A search visits each column at most once, so this few can't take too many visits.
+    if waiting.size <= patience { break }
+
+    // An auction starts the solver over, so it has to cover the crowds of earlier ones too.
+    around = solver.crowd_around(waiting, edges)
+    crowd = List.filled_by(row_count, row => around[row] or were_sold[row])
+
+    // Until it's due, another try allows twice the visits to each column. That frees the rows that
+    // were only a little slow, and ends just after the auction falls due.
+    size: i128 = crowd.count(is_in => is_in)
+    unspent = patience * size - solver.visits_to(crowd)
+    doublings += 1
+    visits_left = if unspent > 0 { unspent + size } else { none }
+    if unspent <= 0 and solver.auction_off(crowd, edges) {
+      waiting = solver.free_rows()
+      were_sold = crowd
+      doublings = 0
     }
   }
 
+  _ = solver.join_each(waiting, none, none)
   found = Certificate {
     columns: solver.rows.map(row => row.column),
     row_prices: solver.rows.map(row => row.price),
@@ -165,6 +182,8 @@ type Column {
   searched_for: Size? = none,
   distance: i128 = 0,
   reached_from: Size = 0,
+  // How many searches have visited it, of those that had a limit.
+  visits: Size = 0,
 }
 
 // A chain of swaps ends when its last row takes a free column, or goes without one.
@@ -182,9 +201,9 @@ fn Solver.new(row_count: Size, column_count: Size, edges: [Edge]) -> Solver {
   proved require are_in_order(edges, row_count, column_count)
   claim never panics
   claim terminates
-  claim result.rows.size == row_count and are_rows_of(result.rows, edges)
+  claim result.rows.size == row_count and result.columns.size == column_count
+  claim are_rows_of(result.rows, edges)
   claim result.is_sound() and result.is_settled_but_for(none)
-  claim every row in 0..row_count { result.has_yet_to_join(row) }
 
   var rows = List<Row>(), end = 0
   for row in 0..row_count {
@@ -200,12 +219,100 @@ fn Solver.new(row_count: Size, column_count: Size, edges: [Edge]) -> Solver {
   Solver { rows, columns: List.filled(column_count, Column {}) }
 }
 
-// Turns the best matching of the rows so far into the best one that may use this row too.
-fn Solver.join(edit self, newcomer: Size) {
+// Returns the rows that have no column, in the order that they should join.
+//
+// If rows join in order, each may search back over all the others, as when ranges of keys have
+// shifted. A shuffle makes such a chain take n log n steps. Its seed is fixed, so answers repeat.
+fn Solver.free_rows(self) -> List<Size> {
+  proved require @is_sound(), @is_settled_but_for(none)
+  claim never panics
+  claim terminates
+  claim @only_lacks(result)
+
+  var order = List<Size>.filled_by(@rows.size, row => row), rng = random.new(0)
+  rng.shuffle(edit order)
+  prove order.all_distinct(row => row) and every row in 0..@rows.size { order.has(row) }
+  order.filter(row => @rows[row].column is none)
+}
+
+// Starts over from the best matching of just the crowd's rows, unless the auction gives up.
+fn Solver.auction_off(edit self, crowd: [Bool], edges: [Edge]) -> Bool {
+  proved require are_distinct_pairs(edges),
+    are_in_order(edges, @rows.size, @columns.size),
+    edges.size <= max_edges
+  proved require are_rows_of(@rows, edges), crowd.size == @rows.size
+  claim never panics
+  claim terminates
+  claim @rows.size == old @rows.size and @columns.size == old @columns.size
+  claim are_rows_of(@rows, edges)
+  claim if result { @is_sound() and @is_settled_but_for(none) } else { identical(self, old self) }
+
+  crowded = edges.filter(edge => crowd[edge.row])
+  sold = by_auction(@rows.size, @columns.size, crowded, auction_passes) else return false
+  holders = holders_of(sold.columns, @columns.size)
+  @rows = List.filled_by(@rows.size, at => Row {
+    edges: @rows[at].edges,
+    price: sold.row_prices[at],
+    column: sold.columns[at],
+  })
+
+  @columns =
+    List.filled_by(holders.size, at => Column { price: sold.column_prices[at], row: holders[at] })
+
+  proof best_matching_is_tight(sold, crowded)
+  true
+}
+
+// Returns the rows that are stuck, since their search came to a column that has had `max_visits`,
+// or the searches before it had made `max_total` visits in all.
+fn Solver.join_each(edit self, waiting: [Size], max_visits: Size?, max_total: i128?) -> List<Size> {
+  proved require @only_lacks(waiting)
+  claim never panics
+  claim terminates
+  claim @only_lacks(result) and @has_the_edges_of(old self)
+  claim if max_visits is none and max_total is none { result.is_empty() }
+
+  // A row that was stuck mustn't take the notes of its last search for new ones.
+  for edit column in @columns { column.searched_for = none }
+
+  var stuck = List<Size>(), total: i128 = 0
+  for at, row in waiting {
+    // These prices show that the matching is the best one of the rows that have joined.
+    invariant @is_sound() and @is_settled_but_for(none) and @has_the_edges_of(old self)
+    invariant every other in 0..@rows.size {
+      @covers(other) or stuck.has(other) or waiting[at..].has(other)
+    }
+
+    invariant every later in at..waiting.size { @has_yet_to_join(waiting[later]) }
+    invariant stuck.all_distinct(other => other)
+    invariant every other in stuck { waiting[..at].has(other) and @rows[other].column is none }
+    invariant if max_visits is none and max_total is none { stuck.is_empty() }
+    invariant 0 <= total <= at * (1 << 56)
+
+    if max_total is some(limit) and total >= limit {
+      stuck.push(row)
+    } else {
+      if not @join(row, max_visits) { stuck.push(row) }
+      total += @visited.size
+    }
+  }
+
+  stuck
+}
+
+// Turns the best matching of the rows so far into the best one that may use this row too. Returns
+// false, and leaves the matching as it was, if the search gives up.
+fn Solver.join(edit self, newcomer: Size, max_visits: Size?) -> Bool {
   proved require @is_sound(), @is_settled_but_for(none), @has_yet_to_join(newcomer)
   claim never panics
   claim terminates
-  claim @is_sound() and @is_settled_but_for(none) and @covers(newcomer)
+  claim @is_sound() and @is_settled_but_for(none)
+  claim if result {
+    @covers(newcomer)
+  } else {
+    max_visits is not none and @rows[newcomer].column is none
+  }
+
   claim @carries_on(old self, newcomer)
 
   var price: i128 = 0
@@ -220,20 +327,26 @@ fn Solver.join(edit self, newcomer: Size) {
 
   @rows[newcomer].price = price
 
-  ending = @search(newcomer)
+  ending = @search(newcomer, max_visits) else {
+    @rows[newcomer].price = 0
+    return false
+  }
+
   spec searched = self
   @adjust_prices(newcomer, ending.distance)
   proof repricing_tightens_chains(self, searched, newcomer, ending)
   @swap_along(newcomer, ending)
+  true
 }
 
-// Returns the end of the chain of swaps that has the least slack.
-fn Solver.search(edit self, newcomer: Size) -> Ending {
+// Returns the end of the chain of swaps that has the least slack, or gives up at a column that has
+// had `max_visits`.
+fn Solver.search(edit self, newcomer: Size, max_visits: Size?) -> Ending? {
   proved require @can_search(newcomer), @has_yet_to_join(newcomer)
   claim never panics
   claim terminates
   claim @has_only_searched(old self, newcomer) and @can_search(newcomer)
-  claim @has_found(newcomer, result)
+  claim if result is some(ending) { @has_found(newcomer, ending) } else { max_visits is not none }
 
   @frontier.clear()
   @visited.clear()
@@ -249,6 +362,11 @@ fn Solver.search(edit self, newcomer: Size) -> Ending {
 
     // A column is queued again when a shorter way to it turns up.
     if visit.distance > @columns[visit.column].distance { continue }
+    if max_visits is some(limit) {
+      if @columns[visit.column].visits >= limit { return none }
+      @columns[visit.column].visits += 1
+    }
+
     @visited.push(visit.column)
     spec distance = visit.distance
     proof pigeonhole_in_range(@visited, column => column, 0, @columns.size)

@@ -194,3 +194,44 @@ test "rows that compete are in one part, and tiny parts are put together" {
 
   expect parts_of(2000, 2000, edges).map(piece => piece.rows.size) == [1000, 256, 256, 256, 232]
 }
+
+// With so little patience, even a few rows get stuck, and are auctioned beside others that aren't.
+test "auctioning a crowd gains as much, however the columns are numbered" (seed: u64) {
+  var rng = random.new(seed)
+  count = 3 * 24
+  var edges = random_blocks(edit rng, 3, 24)
+  for _ in 0..rng.below(4) {
+    edge = Edge { row: rng.below(count), column: rng.below(count), gain: 1 + rng.below(1000) }
+    if not edges.any(other => (other.row, other.column) == (edge.row, edge.column)) {
+      edges.push(edge)
+    }
+  }
+
+  edges.sort_by(edge => edge.row)
+  mirrored = edges.map(edge => Edge { ..edge, column: count - 1 - edge.column })
+  most = gain_and_pairs(edges, solve(count, count, edges, patience: 255).columns).0
+  for patience in [u8(0), 1, 2] {
+    columns = solve(count, count, edges, patience).columns
+    expect gain_and_pairs(edges, columns).0 == most
+    expect solve(count, count, mirrored, patience).columns
+      == columns.map(column => column.map(at => Size(count - 1 - at)))
+  }
+}
+
+test "a crowd takes in the rows that compete with it, and little of a chain that hangs on it" {
+  var rng = random.new(1)
+  var edges = List<Edge>()
+  for row in 0..1000 {
+    for quarter in 0..4 {
+      edges.push(Edge { row, column: quarter * 250 + rng.below(250), gain: 1 })
+    }
+  }
+
+  for row in 1000..2000 {
+    for column in [row - 1, row] { edges.push(Edge { row, column, gain: 1 }) }
+  }
+
+  stuck = List<Size>.filled_by(100, row => row)
+  crowd = Solver.new(2000, 2000, edges).crowd_around(stuck, edges)
+  expect crowd[..1000].all(is_in => is_in) and not crowd[1100..].any(is_in => is_in)
+}

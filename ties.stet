@@ -59,16 +59,7 @@ fn Pairing.new(found: Certificate, edges: [Edge]) -> Pairing {
     }
   }
 
-  var holders = List<Size?>.filled(found.column_prices.size, none)
-  for row, column in found.columns {
-    // `holders` is the inverse of the rows that are done.
-    invariant every done in 0..row {
-      if found.columns[done] is some(taken) { holders.get(taken) == some(some(done)) }
-    }
-
-    if column is some(taken) { holders[taken] = row }
-  }
-
+  holders = holders_of(found.columns, found.column_prices.size)
   Pairing { choices, columns: found.columns, holders, is_reached: List.filled(holders.size, false) }
 }
 

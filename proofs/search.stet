@@ -71,6 +71,21 @@ spec fn Solver.has_yet_to_join(self, row: Int) -> Bool {
     and every column in @columns { column.searched_for != row }
 }
 
+// Every row has joined but these, which have no column.
+spec fn Solver.only_lacks(self, waiting: [Size]) -> Bool {
+  @is_sound()
+    and @is_settled_but_for(none)
+    and waiting.all_distinct(row => row)
+    and (every row in waiting { row < @rows.size and @rows[row].column is none })
+    and every row in 0..@rows.size { @covers(row) or waiting.has(row) }
+}
+
+spec fn Solver.has_the_edges_of(self, earlier: Solver) -> Bool {
+  @rows.size == earlier.rows.size
+    and @columns.size == earlier.columns.size
+    and every at, row in @rows { identical(row.edges, earlier.rows[at].edges) }
+}
+
 // Nothing has changed but the notes that this row's search keeps.
 spec fn Solver.has_only_searched(self, earlier: Solver, newcomer: Size) -> Bool {
   identical(@rows, earlier.rows)
