@@ -208,8 +208,43 @@ fn try_mixing(edit rng: random.Rng, first_shape: Shape, second_shape: Shape) {
   }
 }
 
+// Half the labels have two members in a group and one in another. Each of the others has a member
+// in every one of those first groups, so they all tie for them.
+fn all_tied(members: [Int]) -> Change {
+  count = members.size.isqrt() - 2
+  var olds = List<List<Int>>(), news = List.filled(2 * count, List<Int>())
+  for at, group in in_groups_of(3, members[..3 * count]) {
+    news[at].extend(group[..2])
+    news[count + at].push(group[2])
+    olds.push(group)
+  }
+
+  for group in in_groups_of(count, members[3 * count..][..count * count]) {
+    for at, member in group { news[at].push(member) }
+    olds.push(group)
+  }
+
+  Change { olds, news }
+}
+
+// The second part has fewer groups than before, so its labels tie over which are to retire.
+fn try_two_kinds_of_ties(edit rng: random.Rng) {
+  weights = List.filled(2_000_000, 1)
+  tied = all_tied(members_from(0, 1_000_000))
+  var members = members_from(1_000_000, 1_000_000)
+  olds = in_groups_of(10, members)
+  rng.shuffle(edit members)
+  fewer = Change { olds, news: in_groups_of(11, members) }
+  apart = time_apart([tied, fewer], weights)
+  for crossings in [0, 3] {
+    name = "two kinds of ties, joined by {crossings}"
+    _ = together(name, mixed(edit rng, tied, fewer, crossings), weights, apart)
+  }
+}
+
 fn main() {
   var rng = random.new(1)
+  try_two_kinds_of_ties(edit rng)
   for first in [Shape.tiers, Shape.large_tiers] {
     for second in Shape.all { try_mixing(edit rng, first, second) }
   }
