@@ -28,8 +28,11 @@ fn solve_in_parts(row_count: Size, column_count: Size, edges: [Edge]) -> Certifi
   var column_prices = List<i128>.filled(column_count, 0)
   for piece in parts_of(row_count, column_count, edges) {
     solved = solve(piece.rows.size, piece.columns.size, piece.edges)
+
+    // This leaves no ties for `best_matching` to break, whose sweeps go over all the parts.
+    columns = with_most_pairs(solved, piece.edges)
     for at, row in piece.rows {
-      if solved.columns[at] is some(column) { partners[row] = piece.columns[column] }
+      if columns[at] is some(column) { partners[row] = piece.columns[column] }
       row_prices[row] = solved.row_prices[at]
     }
 

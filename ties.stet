@@ -12,6 +12,10 @@ part of matching
 // is the position of the link whose row would take this one's column.
 type Link { row: Size, start: Size, previous: Size }
 
+// Whether a chain goes on to every column that it could, or just the first. Only a wide sweep shows
+// that no chain is left. But if many rows tie for the same columns, its first chain takes them all.
+type Breadth = narrow | wide
+
 type Pairing {
   // The columns that each row has an edge to with no slack.
   choices: List<List<Size>>,
@@ -35,7 +39,8 @@ fn with_most_pairs(found: Certificate, edges: [Edge]) -> List<Size?> {
   loop {
     decreases pairing.free_row_count()
 
-    if not pairing.sweep() { break }
+    _ = pairing.sweep(:narrow)
+    if not pairing.sweep(:wide) { break }
   }
 
   proof no_chain_means_best(found, edges, first, pairing)
@@ -66,12 +71,13 @@ fn Pairing.new(found: Certificate, edges: [Edge]) -> Pairing {
 // Grows chains from all the free rows at once, breadth first, and swaps along each that gets to a
 // free column. Returns whether any did. Chains from different rows never cross, so one can be in
 // another's way until the next sweep.
-fn Pairing.sweep(edit self) -> Bool {
+fn Pairing.sweep(edit self, breadth: Breadth) -> Bool {
   proved require @is_paired_but_for(none)
   claim never panics
   claim terminates
   claim @is_paired_but_for(none) and @extends(old self)
-  claim if result { @free_row_count() < (old self).free_row_count() } else { @has_no_chain() }
+  claim @free_row_count() + Int(result) <= (old self).free_row_count()
+  claim result or breadth is :narrow or @has_no_chain()
 
   @start_chains()
   var has_swapped = false, at = 0
@@ -79,10 +85,10 @@ fn Pairing.sweep(edit self) -> Bool {
     // A swap leaves the chains from other starts as they were.
     invariant @is_paired_but_for(none) and @extends(old self) and @has_links() and @has_chains()
     invariant @free_row_count() + Int(has_swapped) <= (old self).free_row_count()
-    invariant has_swapped or (@has_linked_all() and @has_followed(at))
+    invariant has_swapped or breadth is :narrow or (@has_linked_all() and @has_followed(at))
     decreases @columns.size - at
 
-    if @columns[@links[at].start] is none and @follow(at) is some(free) {
+    if @columns[@links[at].start] is none and @follow(at, breadth) is some(free) {
       @swap_along(at, free)
       has_swapped = true
     }
@@ -111,9 +117,9 @@ fn Pairing.start_chains(edit self) {
   }
 }
 
-// Adds a link for the holder of each new column that this link's row could take, unless it finds
-// one that's free, which it returns.
-fn Pairing.follow(edit self, at: Size) -> Size? {
+// Adds a link for the holder of each new column that this link's row could take, or of the first,
+// unless it finds one that's free, which it returns.
+fn Pairing.follow(edit self, at: Size, breadth: Breadth) -> Size? {
   proved require @is_paired_but_for(none), @has_links(), @has_chains(), at < @links.size
   claim never panics
   claim @has_only_reached(old self)
@@ -122,7 +128,7 @@ fn Pairing.follow(edit self, at: Size) -> Size? {
     and @has_chains()
   claim if result is some(free) {
     @can_take(at, free) and @holders[free] is none
-  } else {
+  } else if breadth is :wide {
     @has_reached_choices(@links[at].row) and if (old self).has_linked_all() { @has_linked_all() }
   }
 
@@ -135,6 +141,7 @@ fn Pairing.follow(edit self, at: Size) -> Size? {
     @is_reached[column] = true
     row = @holders[column] else return column
     @links.push(Link { row, start: link.start, previous: at })
+    if breadth is :narrow { break }
   }
 
   none
