@@ -139,7 +139,7 @@ fn solve(
     invariant are_rows_of(solver.rows, edges) and solver.only_lacks(waiting)
     invariant were_sold.size == row_count and 0 <= doublings <= tries
 
-    waiting = solver.join_each(waiting, Int(patience) << doublings, visits_left)
+    waiting = solver.join_each(waiting, Int(patience) << doublings, edit visits_left)
 
     // A search visits each column at most once, so this few can't take too many visits.
     if waiting.size <= patience { break }
@@ -148,20 +148,21 @@ fn solve(
     around = solver.crowd_around(waiting, edges)
     crowd = List.filled_by(row_count, row => around[row] or were_sold[row])
 
-    // Until it's due, another try allows twice the visits to each column. That frees the rows that
-    // were only a little slow, and ends just after the auction falls due.
-    size: i128 = crowd.count(is_in => is_in)
-    unspent = patience * size - solver.visits_to(crowd)
+    // Until it's due, another try allows twice the visits to each column, which frees the rows that
+    // were only a little slow. Its visits all count, even those that stray outside the crowd.
+    unspent = i128(patience) * crowd.count(is_in => is_in) - solver.visits_to(crowd)
+    is_due = unspent <= 0 or is_spent(visits_left)
+    visits_left = if is_due { none } else { unspent }
     doublings += 1
-    visits_left = if unspent > 0 { unspent + size } else { none }
-    if unspent <= 0 and solver.auction_off(crowd, edges) {
+    if is_due and solver.auction_off(crowd, edges) {
       waiting = solver.free_rows()
       were_sold = crowd
       doublings = 0
     }
   }
 
-  _ = solver.join_each(waiting, none, none)
+  visits_left = none
+  _ = solver.join_each(waiting, none, edit visits_left)
   found = Certificate {
     columns: solver.rows.map(row => row.column),
     row_prices: solver.rows.map(row => row.price),
@@ -264,18 +265,23 @@ fn Solver.auction_off(edit self, crowd: [Bool], edges: [Edge]) -> Bool {
 }
 
 // Returns the rows that are stuck, since their search came to a column that has had `max_visits`,
-// or the searches before it had made `max_total` visits in all.
-fn Solver.join_each(edit self, waiting: [Size], max_visits: Size?, max_total: i128?) -> List<Size> {
+// or there were no visits left for it.
+fn Solver.join_each(
+  edit self,
+  waiting: [Size],
+  max_visits: Size?,
+  edit visits_left: i128?,
+) -> List<Size> {
   proved require @only_lacks(waiting)
   claim never panics
   claim terminates
   claim @only_lacks(result) and @has_the_edges_of(old self)
-  claim if max_visits is none and max_total is none { result.is_empty() }
+  claim if max_visits is none and old visits_left is none { result.is_empty() }
 
   // A row that was stuck mustn't take the notes of its last search for new ones.
   for edit column in @columns { column.searched_for = none }
 
-  var stuck = List<Size>(), total: i128 = 0
+  var stuck = List<Size>()
   for at, row in waiting {
     // These prices show that the matching is the best one of the rows that have joined.
     invariant @is_sound() and @is_settled_but_for(none) and @has_the_edges_of(old self)
@@ -286,19 +292,22 @@ fn Solver.join_each(edit self, waiting: [Size], max_visits: Size?, max_total: i1
     invariant every later in at..waiting.size { @has_yet_to_join(waiting[later]) }
     invariant stuck.all_distinct(other => other)
     invariant every other in stuck { waiting[..at].has(other) and @rows[other].column is none }
-    invariant if max_visits is none and max_total is none { stuck.is_empty() }
-    invariant 0 <= total <= at * (1 << 56)
+    invariant if max_visits is none and old visits_left is none {
+      visits_left is none and stuck.is_empty()
+    }
 
-    if max_total is some(limit) and total >= limit {
+    if is_spent(visits_left) {
       stuck.push(row)
     } else {
       if not @join(row, max_visits) { stuck.push(row) }
-      total += @visited.size
+      visits_left = visits_left.map(left => left - @visited.size)
     }
   }
 
   stuck
 }
+
+fn is_spent(visits_left: i128?) -> Bool { visits_left is some(left) and left <= 0 }
 
 // Turns the best matching of the rows so far into the best one that may use this row too. Returns
 // false, and leaves the matching as it was, if the search gives up.
