@@ -7,54 +7,83 @@
 // Nothing here decides whether the matching is the best, only how soon it's found.
 part of matching
 
-// The walks stop once no more than one in this many has anywhere left to go.
-const walks_per_survivor = 16
+// The walks stop once only one is still going for this many stuck rows, and aren't begun again once
+// that has only gained one row for this many.
+const stuck_rows_per_walk = 16
+const rows_per_gain = 32
 
-// The columns that a walk has come to, and how many of them it's done with.
-type Walk { columns: List<Size>, done: Size = 0 }
+// The rows that a walk has claimed, the columns that it has come to, and how many of those it's
+// done with.
+type Walk { rows: List<Size> = [], columns: List<Size>, done: Size = 0 }
 
 // Says which rows are in the crowd. A walk spreads out from each stuck row, and they take turns to
 // claim rows. They soon fill the part that they began in and block each other, while only a few
 // can get out through a few edges, and haven't gone far by then.
+//
+// But a few may also just have got ahead in a part that's long. So the walks begin again from all
+// that the others filled, which only gets further if the way on is wide.
 fn Solver.crowd_around(self, stuck: [Size], edges: [Edge]) -> List<Bool> {
-  proved require @is_in_range(), every row in stuck { row < @rows.size }
-  proved require are_in_order(edges, @rows.size, @columns.size)
+  proved require @is_in_range(), @are_rows(stuck), are_in_order(edges, @rows.size, @columns.size)
   claim never panics
   claim terminates
   claim result.size == @rows.size
 
+  var starts = copy stuck
+  loop {
+    invariant @are_rows(starts)
+    decreases @rows.size - starts.size
+
+    (crowd, walks) = @walk_from(starts, stuck.size / stuck_rows_per_walk, edges)
+    if crowd.all(is_in => is_in) { return crowd }
+    var is_filled = copy crowd
+    for walk in walks {
+      for row in walk.rows { is_filled[row] = false }
+    }
+
+    filled = List<Size>.filled_by(@rows.size, row => row).filter(row => is_filled[row])
+    if filled.size - starts.size <= starts.size / rows_per_gain { return crowd }
+    starts = filled
+  }
+}
+
+// Returns which rows are taken once only this few walks are still going, and those walks.
+fn Solver.walk_from(self, starts: [Size], few: Size, edges: [Edge]) -> (List<Bool>, List<Walk>) {
+  proved require @is_in_range(), @are_rows(starts), are_in_order(edges, @rows.size, @columns.size)
+  claim never panics
+  claim terminates
+  claim result.0.size == @rows.size and every walk in result.1 { walk.is_within(self) }
+
   var rivals = List.filled(@columns.size, List<Size>())
   for edge in edges {
-    invariant rivals.size == @columns.size and @are_rows(rivals)
+    invariant @are_rivals(rivals)
 
     rivals[edge.column].push(edge.row)
   }
 
   var crowd = List.filled(@rows.size, false)
-  for row in stuck { crowd[row] = true }
-  var walks = stuck.map(row => Walk { columns: @rows[row].edges.map(edge => edge.column) })
+  for row in starts { crowd[row] = true }
+  var walks = starts.map(row => Walk { columns: @rows[row].edges.map(edge => edge.column) })
 
   // No walk can take more steps than this, which is two for each edge.
   for _ in 0..2 * edges.size {
-    invariant crowd.size == @rows.size and rivals.size == @columns.size and @are_rows(rivals)
-    invariant every walk in walks { @are_columns(walk.columns) }
+    invariant crowd.size == @rows.size and @are_rivals(rivals)
+    invariant every walk in walks { walk.is_within(self) }
 
-    if walks.size <= stuck.size / walks_per_survivor { break }
+    if walks.size <= few { break }
     for edit walk in walks { walk.step(self, edit rivals, edit crowd) }
     walks.retain(walk => walk.done < walk.columns.size)
   }
 
-  crowd
+  (crowd, walks)
 }
 
 // Claims one more row that competes for this walk's next column. `rivals` has the rows of each
 // column that no walk has tried yet.
 fn Walk.step(edit self, solver: Solver, edit rivals: List<List<Size>>, edit crowd: List<Bool>) {
-  proved require solver.is_in_range(), solver.are_columns(@columns), solver.are_rows(rivals)
-  proved require rivals.size == solver.columns.size, crowd.size == solver.rows.size
+  proved require solver.is_in_range(), @is_within(solver), solver.are_rivals(rivals)
+  proved require crowd.size == solver.rows.size
   claim never panics
-  claim solver.are_columns(@columns) and solver.are_rows(rivals)
-  claim rivals.size == old rivals.size and crowd.size == old crowd.size
+  claim @is_within(solver) and solver.are_rivals(rivals) and crowd.size == old crowd.size
 
   column = @columns.get(@done) else return
   row = rivals[column].pop() else {
@@ -64,6 +93,7 @@ fn Walk.step(edit self, solver: Solver, edit rivals: List<List<Size>>, edit crow
 
   if crowd[row] { return }
   crowd[row] = true
+  @rows.push(row)
   for edge in solver.rows[row].edges { @columns.push(edge.column) }
 }
 
@@ -83,12 +113,14 @@ fn Solver.visits_to(self, crowd: [Bool]) -> i128 {
   total
 }
 
-spec fn Solver.are_rows(self, lists: [List<Size>]) -> Bool {
-  every rows in lists {
-    every row in rows { row < @rows.size }
-  }
+spec fn Solver.are_rows(self, rows: [Size]) -> Bool {
+  every row in rows { row < @rows.size }
 }
 
-spec fn Solver.are_columns(self, columns: [Size]) -> Bool {
-  every column in columns { column < @columns.size }
+spec fn Solver.are_rivals(self, rivals: [List<Size>]) -> Bool {
+  rivals.size == @columns.size and every rows in rivals { @are_rows(rows) }
+}
+
+spec fn Walk.is_within(self, solver: Solver) -> Bool {
+  solver.are_rows(@rows) and every column in @columns { column < solver.columns.size }
 }

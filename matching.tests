@@ -235,3 +235,17 @@ test "a crowd takes in the rows that compete with it, and little of a chain that
   crowd = Solver.new(2000, 2000, edges).crowd_around(stuck, edges)
   expect crowd[..1000].all(is_in => is_in) and not crowd[1100..].any(is_in => is_in)
 }
+
+test "a crowd takes in all of a long part whose stuck rows are at one end" {
+  var rng = random.new(1)
+  var edges = List<Edge>()
+  for row in 0..40_000 {
+    for quarter in 0..4 {
+      edges.push(Edge { row, column: row + quarter * 250 + rng.below(250), gain: 1 })
+    }
+  }
+
+  stuck = List<Size>.filled_by(500, row => row)
+  crowd = Solver.new(40_000, 41_000, edges).crowd_around(stuck, edges)
+  expect crowd.count(is_in => not is_in) < 100
+}
