@@ -168,3 +168,11 @@ pub fn int_labels_int_members(run: Run<Int, Int>) -> Bool { run.play() }
 pub fn int_labels_text_members(run: Run<Int, Text>) -> Bool { run.play() }
 pub fn record_labels_record_members(run: Run<Record, Record>) -> Bool { run.play() }
 pub fn u32_labels_tuple_members(run: Run<u32, (u8, Text)>) -> Bool { run.play() }
+
+// A release proves the package again for the caller's types, and a proof that's quick for those
+// above can reach its limit on a type that has only a few values.
+pub type Shard = Int where 0 <= it <= 7
+pub type Day = monday | tuesday | wednesday | thursday | friday | saturday | sunday
+
+pub fn shard_labels_text_members(run: Run<Shard, Text>) -> Bool { run.play() }
+pub fn day_labels_shard_members(run: Run<Day, Shard>) -> Bool { run.play() }
