@@ -67,10 +67,7 @@ fn history_of<Label: Key + Copy + Owned, Member: Key + Copy + Owned>(
 
   were_resting = before.resting_labels()
   arrivals = labels_not_in(after.labels, before.labels)
-  proof resting_labels_rest(before, after.labels)
-  proof resting_labels_rest(after, before.labels)
-  proof filter_join(before.labels, were_resting, label => after.retired.has(label))
-  History {
+  history = History {
     splits,
     merges,
     retired: before.labels.filter(label => after.retired.has(label))
@@ -79,6 +76,9 @@ fn history_of<Label: Key + Copy + Owned, Member: Key + Copy + Owned>(
     began_resting: labels_in(before.labels, after.resting_labels()),
     came_back: labels_in(arrivals, were_resting),
   }
+
+  proof changes_are_exact(history, before, after)
+  history
 }
 
 // Returns the label and the shares of each group on this side that overlaps two or more others.

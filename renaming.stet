@@ -29,7 +29,8 @@ pub fn Labeling.rename(self, renamings: [Renaming<Label>]) -> Labeling<Label, Me
   // No name is forgotten, and none retires while a label has it.
   claim if succeeds {
     every label: Label {
-      result.retired.has(label) == (@has_had(label) and not result.in_use_or_resting().has(label))
+      result.retired.has(label)
+        == (@has_had(label) and not result.labels.has(label) and not result.is_resting(label))
     }
   }
 
@@ -52,23 +53,20 @@ pub fn Labeling.rename(self, renamings: [Renaming<Label>]) -> Labeling<Label, Me
 
   var retired = copy @retired
   retired.extend(old_names.filter(label => not taken.has(label)))
-  renamed = Labeling {
-    labels: @labels.map(label => name_in(new_names, label)),
-    resting: @resting.map(group => Group {
-      label: name_in(new_names, group.label),
-      members: group.members,
-    }),
-    retired,
-    partition: @partition,
-  }
+  labels = @labels.map(label => name_in(new_names, label))
+  resting =
+    @resting.map(group => Group { label: name_in(new_names, group.label), members: group.members })
 
-  prove renamed.in_use_or_resting() == taken.keys()
-  prove every label: Label { renamed.in_use_or_resting().has(label) == taken.has(label) }
-  prove every label: Label {
-    @has_had(label) == (old_names.has(label) or @retired.has(label))
-  }
+  // These steps aren't needed for most types, but keep the search short for one that has few
+  // values.
+  prove taken.keys() == old_names.map(label => name_after(renamings, label))
+  prove taken.keys() == labels + resting.map(group => group.label)
+  prove every label in taken { not retired.has(label) }
+  proof names_are_apart(labels, resting, taken, retired)
+  prove @has_room_for(renamings)
 
-  prove every label in @retired { not taken.has(label) }
+  renamed = Labeling { labels, resting, retired, partition: @partition }
+  proof old_names_retire(self, renamed, old_names, taken.keys())
   renamed
 }
 

@@ -15,6 +15,81 @@ proof fn no_label_is_lost<Label: Key + Copy + Owned, Member: Key + Copy + Owned>
   }
 }
 
+// What a Labeling's claims ask of its labels.
+proof fn names_are_apart<Label: Key + Copy + Owned, Member: Key + Copy + Owned>(
+  labels: [Label],
+  resting: [Group<Label, Member>],
+  names: Set<Label>,
+  retired: Set<Label>,
+) {
+  require names.keys() == labels + resting.map(group => group.label)
+  require every label in names { not retired.has(label) }
+  claim are_distinct(labels) and are_distinct(resting.map(group => group.label))
+  claim every label in labels { not retired.has(label) }
+  claim every group in resting { not labels.has(group.label) and not retired.has(group.label) }
+
+  prove every at, label in labels { names.keys()[at] == label }
+  prove every at, group in resting { names.keys()[labels.size + at] == group.label }
+}
+
+// This only asks about the labels in some lists. In `rename`, a step about every label is too long
+// a search for a type that has only a few values.
+proof fn old_names_retire<Label: Key + Copy + Owned, Member: Key + Copy + Owned>(
+  before: Labeling<Label, Member>,
+  after: Labeling<Label, Member>,
+  old_names: [Label],
+  new_names: [Label],
+) {
+  require old_names == before.in_use_or_resting(), new_names == after.in_use_or_resting()
+  require every label in before.retired { after.retired.has(label) }
+  require every label in old_names { new_names.has(label) or after.retired.has(label) }
+  require every label in after.retired { old_names.has(label) or before.retired.has(label) }
+  claim every label: Label {
+    after.retired.has(label)
+      == (before.has_had(label) and not after.labels.has(label) and not after.is_resting(label))
+  }
+
+  prove every label: Label {
+    after.retired.has(label)
+      == (before.has_had(label) and not after.labels.has(label) and not after.is_resting(label))
+  } by {
+    is_known(before, old_names, label)
+    is_known(after, new_names, label)
+  }
+}
+
+proof fn is_known<Label: Key + Copy + Owned, Member: Key + Copy + Owned>(
+  labeling: Labeling<Label, Member>,
+  names: [Label],
+  label: Label,
+) {
+  require names == labeling.in_use_or_resting()
+  claim names.has(label) == (labeling.labels.has(label) or labeling.is_resting(label))
+}
+
+proof fn changes_are_exact<Label: Key + Copy + Owned, Member: Key + Copy + Owned>(
+  history: History<Label>,
+  before: Labeling<Label, Member>,
+  after: Labeling<Label, Member>,
+) {
+  spec were_resting = before.resting.map(group => group.label)
+  spec are_resting = after.resting.map(group => group.label)
+  spec arrivals = after.labels.filter(label => not before.labels.has(label))
+
+  require history.retired
+    == before.labels.filter(label => after.retired.has(label))
+      + were_resting.filter(label => after.retired.has(label))
+  require history.created == arrivals.filter(label => not were_resting.has(label))
+  require history.began_resting == before.labels.filter(label => are_resting.has(label))
+  require history.came_back == arrivals.filter(label => were_resting.has(label))
+
+  claim history.has_the_changes_of_label(before, after)
+
+  resting_labels_rest(before, after.labels)
+  resting_labels_rest(after, before.labels)
+  filter_join(before.labels, were_resting, label => after.retired.has(label))
+}
+
 proof fn resting_labels_rest<Label: Key + Copy + Owned, Member: Key + Copy + Owned>(
   labeling: Labeling<Label, Member>,
   labels: [Label],

@@ -158,6 +158,7 @@ proof fn overlap_is_shared<Label: Key + Copy + Owned, Member: Key + Copy + Owned
   require overlap.is_total_of(survivors)
   require before.labels.get(overlap.from) == from, after.labels.get(overlap.to) == to
 
+  claim overlap.count > 0
   claim overlap.count == count_shared(members, before, from, after, to)
   claim overlap.weight == weight_shared(members, before, from, after, to, weight_of)
 

@@ -1,7 +1,7 @@
 #!/bin/sh
 # Checks that a program whose labels have only a few values can be released, and runs it. A release
 # proves the package again for the program's types. Run it from the package's folder. It takes about
-# three minutes.
+# a minute.
 set -eu
 package=$PWD
 folder=$(mktemp -d)
