@@ -2,8 +2,15 @@ import json { Json }
 import regroup { Group, Labeling, Snapshot }
 import ./helpers { drivers, numbered, one_each, team }
 
+const readme: Str = embed "../README.md"
+
+// This is the way that README.md shows.
 fn restored(text: Str) -> Labeling<Text, Int> {
   Labeling<Text, Int>.restore(json.decode<Snapshot<Text, Int>>(text))
+}
+
+test "README.md shows the way to restore that's tested here" {
+  expect readme.contains("Labeling<Text, Int>.restore(json.decode<Snapshot<Text, Int>>(text))")
 }
 
 test "a snapshot is written as JSON, and restores the same labeling" {
@@ -18,6 +25,31 @@ test "a snapshot is written as JSON, and restores the same labeling" {
 test "groups and retired labels that were saved alone restore with nobody resting" {
   expect restored(`{"groups":[{"label":"Ann","members":[1]}],"retired":["Eve"]}`)
     == Labeling<Text, Int>.new([team("Ann", [1])], ["Eve"])
+}
+
+// Returns what's said of a text that's refused.
+fn refusal(text: Str) -> Text {
+  _ = restored(text) catch e { return "{e}" }
+  "it was restored"
+}
+
+test "a misspelled key can't bring a retired label back" {
+  expect refusal(`{"groups":[],"retierd":["new0"]}`).contains("retierd")
+  start = restored(`{"groups":[],"retired":["new0"]}`)
+  expect start.regroup([[1], [2]], one_each, numbered).labeling.labels == ["new1", "new2"]
+}
+
+test "a key that a saved value doesn't have is refused by name, at any depth" {
+  expect refusal(`{"groups":[],"restng":[{"label":"Di","members":[2]}]}`).contains("restng")
+  expect refusal(`{"groups":[{"label":"Ann","members":[1],"retired":["new0"]}]}`)
+    .contains("retired")
+  expect refusal(`{"groups":[],"resting":[{"label":"Di","members":[],"since":3}]}`)
+    .contains("since")
+}
+
+test "groups alone restore with nobody retired or resting" {
+  expect restored(`{"groups":[{"label":"Ann","members":[1]}]}`)
+    == Labeling<Text, Int>.new([team("Ann", [1])])
 }
 
 test "a snapshot that's made by hand can start with spare labels" {
