@@ -19,6 +19,7 @@
 13. Renaming changes no group's members, and nothing that a resting label remembers.
 14. If I rename labels and then regroup with the same groups, with no pins and nobody away or leaving, each renamed label in use stays on its group and nobody moves.
 15. Groups that have nothing to do with the others never make a regrouping much slower than its parts are apart. Parts that share no member or group, or are joined by only a few members, take at most three times as long in one call, in any order.
+16. A saved value that I restore as README.md shows is read whole or refused.
 
 ## Other rules
 - Empty groups are allowed. The labels of old empty groups go to new empty groups, both in the order given, unless they're away or leaving.
@@ -26,7 +27,7 @@
 - Listing the same pin twice is the same as listing it once, and so is repeating a label among those that are away, or those that are leaving.
 - A pin, or being away or leaving, wins even when the groups are unchanged.
 - One member is enough for a split or a merge.
-- The retired and the resting labels are optional when a labeling is restored, and default to none.
+- The retired and the resting labels are optional when a labeling is restored, and default to none. A saved value that has `null` for either is refused.
 - A resting label remembers all the members of its last group, even those that have since left, and another may remember them too. Being away again changes neither that nor how long it has rested.
 - Labels that began resting together are in the order of their old groups.
 - A resting label is never taken as a fresh one. It comes back by a pin or with `:rest`, and a regrouping only retires it if it's leaving.

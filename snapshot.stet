@@ -11,6 +11,18 @@ pub data Snapshot<Label: Owned, Member: Owned> {
 
 pub Snapshot<Label: Json + Owned, Member: Json + Owned> is Json
 
+// Reads what `json.encode` wrote, or the same written by hand. A key that it doesn't have is
+// refused, where `json.decode` would take a misspelled `retired` or `resting` for one that's left
+// out.
+pub fn Snapshot.from_json<Label: Json + Owned, Member: Json + Owned>(
+  text: [u8],
+) -> Snapshot<Label, Member> fails json.Error {
+  json.decode_strict<Snapshot<Label, Member>>(text) catch e {
+    // By itself, the error only names a key that's close to a right one.
+    fail e.with_logged_path("{e.path}")
+  }
+}
+
 pub fn Labeling.snapshot(self) -> Snapshot<Label, Member> {
   claim never panics
   claim result.is_of(self)

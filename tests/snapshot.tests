@@ -6,11 +6,11 @@ const readme: Str = embed "../README.md"
 
 // This is the way that README.md shows.
 fn restored(text: Str) -> Labeling<Text, Int> {
-  Labeling<Text, Int>.restore(json.decode<Snapshot<Text, Int>>(text))
+  Labeling<Text, Int>.restore(Snapshot<Text, Int>.from_json(text))
 }
 
 test "README.md shows the way to restore that's tested here" {
-  expect readme.contains("Labeling<Text, Int>.restore(json.decode<Snapshot<Text, Int>>(text))")
+  expect readme.contains("Labeling<Text, Int>.restore(Snapshot<Text, Int>.from_json(text))")
 }
 
 test "a snapshot is written as JSON, and restores the same labeling" {
@@ -47,6 +47,22 @@ test "a key that a saved value doesn't have is refused by name, at any depth" {
     .contains("since")
 }
 
+test "a stray key is refused by name in any object of a saved value" (number: u16) {
+  text = json.encode(drivers().snapshot())
+  for at, byte in text.bytes {
+    if byte != '}' { continue }
+    expect refusal("{text[..at]},\"key{number}\":[]{text[at..]}").contains("key{number}")
+  }
+}
+
+test "text that's cut short is refused" {
+  expect restored(`{"groups":[`) fails json.Error { cause: :not_json, .. }
+}
+
+test "a list can be left out, but can't be null" {
+  expect refusal(`{"groups":[],"retired":null}`).contains("retired")
+}
+
 test "groups alone restore with nobody retired or resting" {
   expect restored(`{"groups":[{"label":"Ann","members":[1]}]}`)
     == Labeling<Text, Int>.new([team("Ann", [1])])
@@ -70,9 +86,19 @@ data Stop { street: Text, number: Int }
 test "any types can be in a snapshot, and those that have JSON can be written" {
   vans = Labeling<Van, Int>.new([], resting: [Group { label: Van { plate: "A1" }, members: [1] }])
   text = json.encode(vans.snapshot())
-  expect Labeling<Van, Int>.restore(json.decode<Snapshot<Van, Int>>(text)) == vans
+  expect Labeling<Van, Int>.restore(Snapshot<Van, Int>.from_json(text)) == vans
 
   stop = Stop { street: "Ash St", number: 1 }
   stops = Labeling<Text, Stop>.new([Group { label: "Ann", members: [stop] }])
   expect Labeling<Text, Stop>.restore(stops.snapshot()) == stops
+}
+
+test "a key that a label's own type doesn't have is refused too" {
+  text = `{"groups":[],"retired":[{"plate":"A1","color":"red"}]}`
+  expect Snapshot<Van, Int>.from_json(text) fails json.Error { path: "retired[0].color", .. }
+}
+
+// A label that's none is saved by leaving its key out.
+test "whatever is saved is read back" (snapshot: Snapshot<Text?, (i128, List<u8>)>) {
+  expect Snapshot<Text?, (i128, List<u8>)>.from_json(json.encode(snapshot)) == snapshot
 }
