@@ -1,7 +1,7 @@
 # Notes
 
 ## Open questions about the spec
-- **Should a renamed label's old name retire, or be free again?** Here it retires, unless the same list gives it to another label, since rule 10 lets no label that I've had be forgotten. If it were free, renaming Dev to Devon would let my pool of fresh labels hand Dev a second group. The price is that I can't rename Devon back to Dev later, short of editing a saved value, and that no history lists this retirement.
+None.
 
 ## Rules that must always hold
 1. Every new group gets one label, and no label goes to two groups.
@@ -25,6 +25,7 @@
 - Empty groups are allowed. The labels of old empty groups go to new empty groups, both in the order given, unless they're away or leaving.
 - Reassigned labels go to the groups that have none in the order given, and then so do fresh labels.
 - Listing the same pin twice is the same as listing it once, and so is repeating a label among those that are away, or those that are leaving.
+- A pin may name a new label, so one that's misspelled isn't refused.
 - A pin, or being away or leaving, wins even when the groups are unchanged.
 - One member is enough for a split or a merge.
 - The retired and the resting labels are optional when a labeling is restored, and default to none. A saved value that has `null` for either is refused.

@@ -25,6 +25,8 @@ demo/main.stet hands delivery routes to drivers, with weights, a pin and the his
 ## The call
 Labels and members can be of any type that can be a Map's key, can be copied and borrows nothing. No member may be in two groups.
 
+`stet release` proves some of the package's claims again for your types. If it stops because a search in deps/ "reached its limit", pass plain Ints or Texts as the labels and members, and convert them in your own code. No type is known to stop a plain program's release, but that isn't ruled out for any that isn't listed under "Where the proofs stop". It's likeliest for a type that has only a few values, if your own claims or a `must` line rely on the package's: some proofs reach their limit with Bools or a small variant as members.
+
 | Argument of `regroup` | What it is |
 |-|-|
 | `groups` | The new groups, each a list of members. |
@@ -97,13 +99,26 @@ restored = Labeling<Text, Int>.restore(Snapshot<Text, Int>.from_json(text))
 `retired` and `resting` may be left out, so groups and retired labels that you saved before still restore, as they do with `Labeling<Text, Int>.new(groups, retired)`. To start with spare owners, make one by hand, such as `Snapshot { groups: [], resting: [Group { label: "Di", members: [] }] }`. Restoring refuses a label that's listed twice among those in use and resting or is also retired, and a member that's listed twice among the groups or by one resting label.
 
 ## Speed
-A million members in 100,000 groups take about 0.2 s when the new groups resemble the old ones. If the two are unrelated, that's about 1 s with equal weights, and 5 to 20 s with unequal ones. Ten million members in a million groups take about 4 s, or 35 s if unrelated. test/large.stet times several shapes.
+A million members in 100,000 groups take about 0.2 s when the new groups resemble the old ones. If the two are unrelated, that's about 1 s with equal weights, and 5 to 10 s with unequal ones. Ten million members in a million groups take about 4 s, or 35 s if unrelated. test/large.stet times several shapes.
 
 Bringing back 50,000 labels among a million members takes about as long as regrouping that many: 0.2 s, or 0.6 s if the new groups are unrelated to what they remember. test/resting.stet times both. Each call copies what the resting labels remember.
 
 Renaming 50,000 labels among a million members takes about 0.03 s, or 0.1 s if the members are texts, which is a quarter or less of the time to regroup them. test/renaming.stet compares the two. Each call copies all the members, so put many renamings in one list.
 
-Many tiny, unrelated groups are slowest: a million members in groups of three can take a minute. Breaking ties seldom adds more than 0.3 s to a million members, but can add a few seconds if hundreds of labels all tie for the same groups. Each call also takes about 0.5 s for every million labels that have been retired.
+Parts that share no member or group take about as long together as apart, in any order. Parts that up to ten members join usually take a fifth longer, and seldom twice as long. test/parts.stet times these, among others:
+
+| Regrouping | Together | Apart |
+|-|-|-|
+| A million rated members from teams of 100 to tiers, and a million unchanged groups of one | 3.5 s | 3.5 s |
+| 200,000 from teams of four to tiers, and 200,000 from 20,000 shards to 20,001 | 1.8 s | 1.7 s |
+| Half of that, with one member going from a shard to a tier | 0.8 s | 0.8 s |
+
+Each call also takes about 0.5 s for every million labels that have been retired.
+
+These are known to be far slower:
+- **Many tiny, unrelated groups.** A million rated members going from teams of three or four to tiers take 20 s, and some weights make that over a minute.
+- **A grid whose tiles all shift,** so that every label ties between its neighbors. A million members in tiles of four can take 15 s, and four million over a minute.
+- **Parts that dozens of members join.** They may be solved as one, which can take ten times as long as they do apart, or more.
 
 ## What's proved
 Valid input gets a result.
@@ -133,13 +148,13 @@ Every regrouping keeps these rules.
 
 A labeling's snapshot always restores, and gives back the very same labeling, with everything in the same order. So it gives the same answers.
 
-`regroup` has two ways to find the best labeling: a search, and an auction that's tried when the search is slow. The search is proved to find it. The auction's answer is checked on every call, and if that check fails, the search carries on.
+`regroup` has two ways to find the best labeling: a search, and an auction that's tried on the groups where the search is slow. The search is proved to find it, also when it goes on from an auction. The auction's answer is checked on every call, and if that check fails, the search carries on. Parts that share no group are solved apart. Their joint answer is checked on every call too, and if that fails, they're solved as one.
 
 ### Where the proofs stop
-- **Types.** They cover Text or Int labels with Text or Int members, u32 labels with tuples for members, and one record type used for both. Other types run the same code, and one more line in proved.stet has the prover try another pair.
+- **Types.** They cover Text or Int labels with Text or Int members, u32 labels with tuples for members, one record type used for both, labels from 0 to 7 with Text members, and a variant of seven labels with members from 0 to 7. Other types run the same code, and one more line in proved.stet has the prover try another pair.
 - **Your two functions.** They cover any weights and any fresh labels, as long as `weight_of` and `fresh_label` return, and `fresh_label` has no effects.
-- **Time and memory.** They set no limit on either, and assume that memory doesn't run out. Some input takes far longer than the times under Speed: REVIEWS.md has 400,000 members that take over four minutes.
-- **Saving.** A resting or retired label is only remembered between runs if you save and restore it. The proof goes from a labeling to its `Snapshot` and back. Writing that as JSON is only tested.
+- **Time and memory.** They set no limit on either, and assume that memory doesn't run out. Speed lists the input that's known to be slow.
+- **Saving.** A resting or retired label is only remembered between runs if you save and restore it. The proof goes from a labeling to its `Snapshot` and back. Writing that as JSON, reading it and refusing a stray key are only tested.
 
 ## What's only tested
 - That a pool with just enough fresh labels doesn't run out.
@@ -149,6 +164,6 @@ A labeling's snapshot always restores, and gives back the very same labeling, wi
 - The order in which old names retire, and that a renamed label stays on the very same empty group when there are several.
 - That the order of the new groups doesn't decide who moves.
 - That no order of groups or members decides how many labels retire, how many fresh ones are taken, or whether they run out.
-- That the auction finds an answer, and that ordinary groupings are quick. Input that's slow for both the search and the auction can still take quadratic time or worse.
+- That the auction finds an answer, that the parts' joint answer passes its check, that ordinary groupings are quick, and that parts take about as long together as apart. Input that's slow for both the search and the auction can still take quadratic time or worse.
 
-tests/model.tests compares runs of random regroupings, with absences, renamings and saves, with a model that tries every labeling and every way to bring labels back, and tests/wide.tests looks for a better labeling of up to 60 groups, and lists them in random orders. test/large.stet regroups a million members, with equal, uneven and the largest weights, and in long rings of ties. test/resting.stet brings 50,000 labels back under a time limit, also when many remember the same members. test/growth.stet puts a time limit on regrouping between each pair of four ways to form groups, and on scattering teams. slow/importer.sh, which is run by hand, checks that another project can prove a claim from these.
+tests/model.tests compares runs of random regroupings, with absences, renamings and saves, with a model that tries every labeling and every way to bring labels back, and tests/wide.tests looks for a better labeling of up to 60 groups, and lists them in random orders. test/large.stet regroups a million members, with equal, uneven and the largest weights, and in long rings of ties. test/resting.stet brings 50,000 labels back under a time limit, also when many remember the same members. test/growth.stet puts a time limit on regrouping between each pair of four ways to form groups, and on scattering teams. test/parts.stet allows mixes of two shapes three times what they take apart. Two scripts are run by hand: slow/importer.sh checks that another project can prove a claim from these, and slow/release.sh releases programs whose labels are 0 to 7, 9 and 15.
