@@ -166,4 +166,4 @@ A labeling's snapshot always restores, and gives back the very same labeling, wi
 - That no order of groups or members decides how many labels retire, how many fresh ones are taken, or whether they run out.
 - That the auction finds an answer, that the parts' joint answer passes its check, that ordinary groupings are quick, and that parts take about as long together as apart. Input that's slow for both the search and the auction can still take quadratic time or worse.
 
-tests/model.tests compares runs of random regroupings, with absences, renamings and saves, with a model that tries every labeling and every way to bring labels back, and tests/wide.tests looks for a better labeling of up to 60 groups, and lists them in random orders. test/large.stet regroups a million members, with equal, uneven and the largest weights, and in long rings of ties. test/resting.stet brings 50,000 labels back under a time limit, also when many remember the same members. test/growth.stet puts a time limit on regrouping between each pair of four ways to form groups, and on scattering teams. test/parts.stet allows mixes of two shapes three times what they take apart. Two scripts are run by hand: slow/importer.sh checks that another project can prove a claim from these, and slow/release.sh releases programs whose labels are 0 to 7, 9 and 15.
+tests/model.tests compares runs of random regroupings, with absences, renamings and saves, with a model that tries every labeling and every way to bring labels back, and tests/wide.tests looks for a better labeling of up to 60 groups, and lists them in random orders. test/large.stet regroups a million members, with equal, uneven and the largest weights, and in long rings of ties. test/resting.stet brings 50,000 labels back under a time limit, also when many remember the same members. test/growth.stet puts a time limit on regrouping between each pair of four ways to form groups, and on scattering teams. test/parts.stet and test/mixes.stet allow two parts in one call three times what they take apart. Two scripts are run by hand: slow/importer.sh checks that another project can prove a claim from these, and slow/release.sh releases programs whose labels are 0 to 7, 9 and 15.
