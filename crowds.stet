@@ -30,7 +30,6 @@ fn Solver.crowd_around(self, stuck: [Size], edges: [Edge]) -> List<Bool> {
 
   var starts = copy stuck
   loop {
-    invariant @are_rows(starts)
     decreases @rows.size - starts.size
 
     (crowd, walks) = @walk_from(starts, stuck.size / stuck_rows_per_walk, edges)
@@ -54,11 +53,7 @@ fn Solver.walk_from(self, starts: [Size], few: Size, edges: [Edge]) -> (List<Boo
   claim result.0.size == @rows.size and every walk in result.1 { walk.is_within(self) }
 
   var rivals = List.filled(@columns.size, List<Size>())
-  for edge in edges {
-    invariant @are_rivals(rivals)
-
-    rivals[edge.column].push(edge.row)
-  }
+  for edge in edges { rivals[edge.column].push(edge.row) }
 
   var crowd = List.filled(@rows.size, false)
   for row in starts { crowd[row] = true }
@@ -66,7 +61,6 @@ fn Solver.walk_from(self, starts: [Size], few: Size, edges: [Edge]) -> (List<Boo
 
   // No walk can take more steps than this, which is two for each edge.
   for _ in 0..2 * edges.size {
-    invariant crowd.size == @rows.size and @are_rivals(rivals)
     invariant every walk in walks { walk.is_within(self) }
 
     if walks.size <= few { break }
@@ -104,9 +98,7 @@ fn Solver.visits_to(self, crowd: [Bool]) -> i128 {
   claim result >= 0
 
   var total: i128 = 0
-  for at, column in @columns {
-    invariant 0 <= total <= at * (1 << 56)
-
+  for column in @columns {
     if column.row is some(row) and crowd[row] { total += column.visits }
   }
 

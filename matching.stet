@@ -290,7 +290,6 @@ fn Solver.join_each(
     }
 
     invariant every later in at..waiting.size { @has_yet_to_join(waiting[later]) }
-    invariant stuck.all_distinct(other => other)
     invariant every other in stuck { waiting[..at].has(other) and @rows[other].column is none }
     invariant if max_visits is none and old visits_left is none {
       visits_left is none and stuck.is_empty()

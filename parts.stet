@@ -55,8 +55,6 @@ fn parts_of(row_count: Size, column_count: Size, edges: [Edge]) -> List<Part> {
   var parts = List.filled((part_of_row.max() else 0) + 1, Part {})
   var places = List<Size>.filled(column_count, 0)
   for at, edge in edges {
-    invariant places.size == column_count
-    invariant every number in part_of_row { number < parts.size }
     invariant every piece in parts { piece.is_within(row_count, column_count, edges[..at]) }
 
     parts[part_of_row[edge.row]].add(edge, edit places[edge.column])
@@ -93,17 +91,10 @@ fn part_numbers(row_count: Size, column_count: Size, edges: [Edge]) -> List<Size
 
   first_rows = rivals.labels(row_count)
   var sizes = List<Size>.filled(row_count, 0)
-  for at, edge in edges {
-    invariant sizes.size == row_count and every size in sizes { size <= at }
-
-    sizes[first_rows[edge.row]] += 1
-  }
+  for edge in edges { sizes[first_rows[edge.row]] += 1 }
 
   var numbers = List<Size>(), number = 0, room = least_part_size
-  for row, size in sizes {
-    invariant numbers.size == row and 0 <= number <= row and 0 < room <= least_part_size
-    invariant every earlier in numbers { earlier <= row }
-
+  for size in sizes {
     numbers.push(number)
     room -= size
     if room <= 0 {

@@ -1,4 +1,5 @@
-// What becomes of each label.
+// What becomes of each label. Some steps here aren't needed for the types in proved.stet, but keep
+// the search short for a caller's.
 part of regroup
 
 proof fn no_label_is_lost<Label: Key + Copy + Owned, Member: Key + Copy + Owned>(
