@@ -105,7 +105,7 @@ Bringing back 50,000 labels among a million members takes about as long as regro
 
 Renaming 50,000 labels among a million members takes about 0.03 s, or 0.1 s if the members are texts, which is a quarter or less of the time to regroup them. test/renaming.stet compares the two. Each call copies all the members, so put many renamings in one list.
 
-Parts that share no member or group take about as long together as apart, in any order. Parts that up to ten members join usually take a fifth longer, and seldom twice as long. test/parts.stet times these, among others:
+Parts that share no member or group take about as long together as apart, in any order. Parts that up to ten members join usually take a quarter longer, and seldom twice as long. The worst that was seen is just over three times, with a catch-all group whose members all weigh the same. test/parts.stet times these:
 
 | Regrouping | Together | Apart |
 |-|-|-|
@@ -116,7 +116,7 @@ Parts that share no member or group take about as long together as apart, in any
 Each call also takes about 0.5 s for every million labels that have been retired.
 
 These are known to be far slower:
-- **Many tiny, unrelated groups.** A million rated members going from teams of three or four to tiers take 20 s, and some weights make that over a minute.
+- **Many tiny, unrelated groups.** A million rated members going from teams of three or four to tiers take 20 s, or 40 s with uneven teams and coarse ratings.
 - **A grid whose tiles all shift,** so that every label ties between its neighbors. A million members in tiles of four can take 15 s, and four million over a minute.
 - **Parts that dozens of members join.** They may be solved as one, which can take ten times as long as they do apart, or more.
 
