@@ -91,10 +91,10 @@ A label in use keeps its group, and a resting one keeps what it remembers and it
 
 ```stet
 text = json.encode(today.labeling.snapshot())
-restored = Labeling<Text, Int>.restore(Snapshot<Text, Int>.from_json(text))
+restored = Labeling<Text, Int>.restore(regroup.read_json<Snapshot<Text, Int>>(text))
 ```
 
-**Read it with `from_json`,** which refuses any key that a saved value doesn't have, at any depth, with a `json.Error` that names the key. `json.decode` skips such a key, so a misspelled `retired` would bring those labels back.
+**Read it with `read_json`,** which refuses any key that a saved value doesn't have, at any depth, with a `json.Error` that names the key. `json.decode` skips such a key, so a misspelled `retired` would bring those labels back.
 
 `retired` and `resting` may be left out, so groups and retired labels that you saved before still restore, as they do with `Labeling<Text, Int>.new(groups, retired)`. To start with spare owners, make one by hand, such as `Snapshot { groups: [], resting: [Group { label: "Di", members: [] }] }`. Restoring refuses a label that's listed twice among those in use and resting or is also retired, and a member that's listed twice among the groups or by one resting label.
 

@@ -11,13 +11,10 @@ pub data Snapshot<Label: Owned, Member: Owned> {
 
 pub Snapshot<Label: Json + Owned, Member: Json + Owned> is Json
 
-// Reads what `json.encode` wrote, or the same written by hand. A key that it doesn't have is
-// refused, where `json.decode` would take a misspelled `retired` or `resting` for one that's left
-// out.
-pub fn Snapshot.from_json<Label: Json + Owned, Member: Json + Owned>(
-  text: [u8],
-) -> Snapshot<Label, Member> fails json.Error {
-  json.decode_strict<Snapshot<Label, Member>>(text) catch e {
+// Reads a Snapshot, or a value of the caller's that holds one. A key that it doesn't have is
+// refused, where `json.decode` would take a misspelled `retired` for one that's left out.
+pub fn read_json<Saved: Json + Owned>(text: [u8]) -> Saved fails json.Error {
+  json.decode_strict<Saved>(text) catch e {
     // By itself, the error only names a key that's close to a right one.
     fail e.with_logged_path("{e.path}")
   }

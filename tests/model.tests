@@ -269,7 +269,9 @@ fn expect_right_fates(
 }
 
 fn saved_and_restored(labeling: Labeling<Text, Int>) -> Labeling<Text, Int> {
-  Labeling<Text, Int>.restore(Snapshot<Text, Int>.from_json(json.encode(labeling.snapshot())))
+  Labeling<Text, Int>.restore(
+    regroup.read_json<Snapshot<Text, Int>>(json.encode(labeling.snapshot()))
+  )
 }
 
 // The names are mostly ones that labels have, so that swaps, repeats and clashes are all common.

@@ -50,7 +50,7 @@ test "a resting label that's renamed keeps its members and its place" {
 
 test "the new name is saved, and can be away" {
   text = json.encode(renamed([("Ann", "Anna")]).snapshot())
-  restored = Labeling<Text, Int>.restore(Snapshot<Text, Int>.from_json(text))
+  restored = Labeling<Text, Int>.restore(regroup.read_json<Snapshot<Text, Int>>(text))
   after = regrouped(restored, [[1, 2], [3, 4]], away: ["Anna"])
   expect after.labeling.labels == ["Cy", "new0"]
   expect after.moves.map(move => (move.member, move.from, move.to))

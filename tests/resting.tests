@@ -34,7 +34,7 @@ test "leftover labels rest, and come back to their members after a save" {
   expect quiet.labeling.resting == [team("Bo", [3]), team("Cy", [4, 5])]
   expect quiet.history.began_resting == ["Bo", "Cy"]
 
-  saved = Snapshot<Text, Int>.from_json(json.encode(quiet.labeling.snapshot()))
+  saved = regroup.read_json<Snapshot<Text, Int>>(json.encode(quiet.labeling.snapshot()))
   busy = with_rest(Labeling<Text, Int>.restore(saved), [[4, 5], [1, 2], [3]])
   expect busy.labeling.labels == ["Cy", "Ann", "Bo"] and busy.kept_weight == 2
   expect busy.moves == [Move { member: 3, from: "Ann", to: "Bo", weight: 1 }]

@@ -6,11 +6,13 @@ const readme: Str = embed "../README.md"
 
 // This is the way that README.md shows.
 fn restored(text: Str) -> Labeling<Text, Int> {
-  Labeling<Text, Int>.restore(Snapshot<Text, Int>.from_json(text))
+  Labeling<Text, Int>.restore(regroup.read_json<Snapshot<Text, Int>>(text))
 }
 
 test "README.md shows the way to restore that's tested here" {
-  expect readme.contains("Labeling<Text, Int>.restore(Snapshot<Text, Int>.from_json(text))")
+  expect readme.contains(
+    "Labeling<Text, Int>.restore(regroup.read_json<Snapshot<Text, Int>>(text))"
+  )
 }
 
 test "a snapshot is written as JSON, and restores the same labeling" {
@@ -86,7 +88,7 @@ data Stop { street: Text, number: Int }
 test "any types can be in a snapshot, and those that have JSON can be written" {
   vans = Labeling<Van, Int>.new([], resting: [Group { label: Van { plate: "A1" }, members: [1] }])
   text = json.encode(vans.snapshot())
-  expect Labeling<Van, Int>.restore(Snapshot<Van, Int>.from_json(text)) == vans
+  expect Labeling<Van, Int>.restore(regroup.read_json<Snapshot<Van, Int>>(text)) == vans
 
   stop = Stop { street: "Ash St", number: 1 }
   stops = Labeling<Text, Stop>.new([Group { label: "Ann", members: [stop] }])
@@ -95,10 +97,13 @@ test "any types can be in a snapshot, and those that have JSON can be written" {
 
 test "a key that a label's own type doesn't have is refused too" {
   text = `{"groups":[],"retired":[{"plate":"A1","color":"red"}]}`
-  expect Snapshot<Van, Int>.from_json(text) fails json.Error { path: "retired[0].color", .. }
+  expect regroup.read_json<Snapshot<Van, Int>>(text) fails json.Error {
+    path: "retired[0].color",
+    ..,
+  }
 }
 
 // A label that's none is saved by leaving its key out.
 test "whatever is saved is read back" (snapshot: Snapshot<Text?, (i128, List<u8>)>) {
-  expect Snapshot<Text?, (i128, List<u8>)>.from_json(json.encode(snapshot)) == snapshot
+  expect regroup.read_json<Snapshot<Text?, (i128, List<u8>)>>(json.encode(snapshot)) == snapshot
 }
