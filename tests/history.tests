@@ -25,3 +25,11 @@ test "the history only has the labels that retired this time" {
   third = second.labeling.regroup([[3]], one_each, numbered)
   expect third.history.retired == ["new0"] and third.labeling.retired.keys() == ["red", "new0"]
 }
+
+test "of two shares that weigh the same, the one with more members comes first" {
+  after = teams([team("red", [1, 2, 3])])
+    .regroup([[1], [2, 3]], member => if member == 1 { 2 } else { 1 }, numbered)
+  expect after.labeling.labels == ["new0", "red"] and after.kept_weight == 2
+  expect after.history.splits
+    == [Split { label: "red", into: [share("red", 2, 2), share("new0", 1, 2)] }]
+}

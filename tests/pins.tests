@@ -1,5 +1,5 @@
-import regroup { Labeling, Pin }
-import ./helpers { numbered, one_each, team }
+import regroup { Labeling, Leftovers, Move, Pin }
+import ./helpers { numbered, one_each, team, teams }
 
 fn pin(label: Str, group: Int) -> Pin<Text> { Pin { label, group } }
 
@@ -17,6 +17,19 @@ test "a pin wins over any overlap, and the other labels make the best of what's 
 
 test "a pin can bring in a new label, which then isn't offered as fresh" {
   expect labels_with([pin("new0", 1)]) == ["red", "new0", "new1"]
+}
+
+test "a misspelled pin creates a label, and the one that was meant retires or rests" {
+  leftovers = each(Leftovers.reassign, Leftovers.rest)
+  after = teams([team("Ann", [1, 2]), team("Bo", [3])])
+    .regroup([[1, 2], [3]], one_each, numbered, [pin("ann", 0)], leftovers)
+  expect after.labeling.labels == ["ann", "Bo"] and after.history.created == ["ann"]
+  expect after.moves == [1, 2].map(member => Move { member, from: "Ann", to: "ann", weight: 1 })
+  if leftovers is :rest {
+    expect after.history.retired.is_empty() and after.labeling.resting == [team("Ann", [1, 2])]
+  } else {
+    expect after.history.retired == ["Ann"] and after.labeling.resting.is_empty()
+  }
 }
 
 test "the same pin can be listed twice" {

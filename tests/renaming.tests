@@ -113,6 +113,16 @@ test "an old name is never taken as a fresh one" {
   expect after.labeling.labels == ["Ann", "Bo", "new1"]
 }
 
+test "an old name stays retired after a save, and isn't in a later history" {
+  before = Labeling<Text, Int>.new([team("new0", [1])])
+  text = json.encode(renamed([("new0", "new1")], before).snapshot())
+  restored = Labeling<Text, Int>.restore(regroup.read_json<Snapshot<Text, Int>>(text))
+  after = restored.regroup([[1]], one_each, numbered, leaving: ["new1"])
+  expect after.labeling.labels == ["new2"]
+  expect after.moves.map(move => (move.member, move.from, move.to)) == [(1, "new1", "new2")]
+  expect after.labeling.retired.keys() == ["new0", "new1"] and after.history.retired == ["new1"]
+}
+
 test "renamed labels stay on unchanged groups, even empty ones" {
   before = Labeling<Text, Int>.new([team("a", []), team("b", [1]), team("c", [])], resting: [
     team("d", [1]),

@@ -91,6 +91,23 @@ test "a label that covers for one that's away keeps the group until it's away it
   expect back.labels == ["Ann", "Bo"] and back.resting == [team("Di", [5, 6]), team("Cy", [1, 2])]
 }
 
+test "a label that rests again goes last, and only remembers its latest group" {
+  start =
+    Labeling<Text, Int>.new([team("Ann", [1])], resting: [team("Cy", [5, 6]), team("Di", [7])])
+  first = with_rest(start, [[1], [5, 9]]).labeling
+  expect first.labels == ["Ann", "Cy"]
+  second = with_rest(first, [[1]]).labeling
+  expect second.resting == [team("Di", [7]), team("Cy", [5, 9])]
+  expect with_rest(second, [[1], [6]]).labeling.labels == ["Ann", "Di"]
+}
+
+test "an empty group keeps its label, though a resting one remembers nobody either" {
+  before = Labeling<Text, Int>.new([team("Ann", [])], resting: [team("Cy", [])])
+  after = with_rest(before, [[1], []])
+  expect after.labeling.labels == ["Cy", "Ann"]
+  expect after.history.came_back == ["Cy"] and after.history.created.is_empty()
+}
+
 test "labels that are leaving retire, even where they could have had a group" {
   after = with_rest(drivers(), [[1, 2], [3, 4], [5, 6]], leaving: ["Di", "Bo"])
   expect after.labeling.labels == ["Ann", "new0", "Cy"] and after.history.retired == ["Bo", "Di"]

@@ -65,6 +65,11 @@ test "a list can be left out, but can't be null" {
   expect refusal(`{"groups":[],"retired":null}`).contains("retired")
 }
 
+test "a key can't be repeated, but a retired label can" {
+  expect refusal(`{"groups":[],"retired":["new0"],"retired":[]}`).contains("retired")
+  expect restored(`{"groups":[],"retired":["new0","new0"]}`).retired.keys() == ["new0"]
+}
+
 test "groups alone restore with nobody retired or resting" {
   expect restored(`{"groups":[{"label":"Ann","members":[1]}]}`)
     == Labeling<Text, Int>.new([team("Ann", [1])])
