@@ -11,8 +11,8 @@
 part of matching
 
 // Gains are multiplied by more than the number of rows, so that a step of 1 for every row still
-// comes to less than one unit of gain. Up to this scale, they fit in an i128.
-const max_scale = 1 << 31
+// comes to less than one unit of gain. For as many rows as can be checked, they fit in an i128.
+const max_scale = max_checked_count + 1
 const max_price: i128 = max_gain * max_scale
 
 type Price = i128 where 0 <= it <= max_price
@@ -38,7 +38,7 @@ fn by_auction(row_count: Size, column_count: Size, edges: [Edge], max_passes: u1
       and are_edges(found.columns, edges)
   }
 
-  if max(row_count, column_count) >= max_scale { return none }
+  if max(row_count, column_count) > max_checked_count { return none }
   scale = row_count + 1
   var auction = Auction.new(row_count, column_count, edges, scale)
   var step: Price = (edges.max_by(edge => edge.gain)?.gain else 1) * scale

@@ -1,4 +1,10 @@
+// Checks a matching that wasn't found by proved code alone: an auction's, or one that was put
+// together from parts.
 part of matching
+
+// The check adds up the prices of all the rows and all the columns. With at most this many of each,
+// that's no more terms than there can be edges, so the sum can't overflow.
+const max_checked_count = max_edges / 2
 
 // A matching, and prices that are meant to show that no other gains more.
 type Certificate { columns: List<Size?>, row_prices: List<i128>, column_prices: List<i128> }
@@ -47,7 +53,8 @@ fn Certificate.can_be_used(self, edges: [Edge]) -> Bool {
   proved require are_distinct_pairs(edges),
     are_in_order(edges, @row_prices.size, @column_prices.size),
     are_edges(@columns, edges)
-  proved require edges.size <= max_edges, max(@row_prices.size, @column_prices.size) < max_scale
+  proved require edges.size <= max_edges,
+    max(@row_prices.size, @column_prices.size) <= max_checked_count
   claim never panics
   claim if result { @adds_up(edges) }
 

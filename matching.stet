@@ -10,9 +10,10 @@
 // choice. parts.stet lets that choice be made for each part of the input by itself, and crowds.stet
 // for parts that only a few edges join.
 //
-// The final prices go to the check in certificate.stet, which only passes the best matching. It's
-// proved that they always pass, in the terms of proofs/search.stet. Then ties.stet adds all the
-// pairs that it can without losing any gain.
+// The search's final prices show that no matching gains more. That's proved, in the terms of
+// proofs/search.stet, so `solve` doesn't check them. Only an auction's answer and the parts' joint
+// one go to the check in certificate.stet. Last, ties.stet adds all the pairs that it can without
+// losing any gain.
 
 import graph { UnionFind }
 import random

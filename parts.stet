@@ -12,6 +12,7 @@ const least_part_size = 256
 // The edges name rows and columns by their positions in these lists.
 type Part { rows: List<Size> = [], columns: List<Size> = [], edges: List<Edge> = [] }
 
+// Returns none if the parts' joint answer is too large for the check, or fails it.
 fn solve_in_parts(row_count: Size, column_count: Size, edges: [Edge]) -> Certificate? {
   proved require are_distinct_pairs(edges),
     are_in_order(edges, row_count, column_count),
@@ -22,7 +23,7 @@ fn solve_in_parts(row_count: Size, column_count: Size, edges: [Edge]) -> Certifi
     found.columns.size == row_count and found.adds_up(edges) and are_edges(found.columns, edges)
   }
 
-  if max(row_count, column_count) >= max_scale { return none }
+  if max(row_count, column_count) > max_checked_count { return none }
   var partners = List<Size?>.filled(row_count, none)
   var row_prices = List<i128>.filled(row_count, 0)
   var column_prices = List<i128>.filled(column_count, 0)
@@ -46,7 +47,7 @@ fn solve_in_parts(row_count: Size, column_count: Size, edges: [Edge]) -> Certifi
 // Each part numbers its columns as it meets them, so their old numbers decide nothing.
 fn parts_of(row_count: Size, column_count: Size, edges: [Edge]) -> List<Part> {
   proved require are_distinct_pairs(edges), are_in_order(edges, row_count, column_count)
-  proved require edges.size <= max_edges, row_count < max_scale
+  proved require edges.size <= max_edges, row_count <= max_checked_count
   claim never panics
   claim terminates
   claim every piece in result { piece.is_within(row_count, column_count, edges) }
@@ -77,7 +78,7 @@ fn Part.add(edit self, edge: Edge, edit place: Size) {
 // Returns the number of each row's part.
 fn part_numbers(row_count: Size, column_count: Size, edges: [Edge]) -> List<Size> {
   proved require are_in_order(edges, row_count, column_count)
-  proved require edges.size <= max_edges, row_count < max_scale
+  proved require edges.size <= max_edges, row_count <= max_checked_count
   claim never panics
   claim terminates
   claim result.size == row_count and every number in result { number <= row_count }
