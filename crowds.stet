@@ -1,8 +1,8 @@
 // Finds the rows that are worth an auction.
 //
 // A few members can join a part that only the auction is quick on to one that only the search is.
-// So a search gives up at a column that has been visited too often, which leaves its row stuck. The
-// auction is only held for the crowd of rows around those, and the others then join by search.
+// So an auction is only held for the crowd of rows around those that the search is stuck on, and
+// the others then join by search.
 //
 // Nothing here decides whether the matching is the best, only how soon it's found.
 part of matching
@@ -89,20 +89,6 @@ fn Walk.step(edit self, solver: Solver, edit rivals: List<List<Size>>, edit crow
   crowd[row] = true
   @rows.push(row)
   for edge in solver.rows[row].edges { @columns.push(edge.column) }
-}
-
-// How often the searches have visited the columns that these rows have.
-fn Solver.visits_to(self, crowd: [Bool]) -> i128 {
-  proved require @is_sound(), crowd.size == @rows.size
-  claim never panics
-  claim result >= 0
-
-  var total: i128 = 0
-  for column in @columns {
-    if column.row is some(row) and crowd[row] { total += column.visits }
-  }
-
-  total
 }
 
 spec fn Solver.are_rows(self, rows: [Size]) -> Bool {

@@ -7,8 +7,8 @@
 //
 // If gains follow the row or the column, nearly all rows compete with each other, and that takes
 // quadratic time. auction.stet is quick there, though slow on long chains, so it's only the second
-// choice. parts.stet lets that choice be made for each part of the input by itself, and crowds.stet
-// for parts that only a few edges join.
+// choice. tries.stet decides when to hold an auction, and crowds.stet for which rows. parts.stet
+// lets that be decided for each part of the input by itself.
 //
 // The search's final prices show that no matching gains more. That's proved, in the terms of
 // proofs/search.stet, so `solve` doesn't check them. Only an auction's answer and the parts' joint
@@ -19,22 +19,13 @@ import graph { UnionFind }
 import random
 import ./frontier { Frontier, Visit }
 
-part auction, certificate, crowds, parts, ties
+part auction, certificate, crowds, parts, ties, tries
 part proofs/chains, proofs/prices, proofs/search
 
 // Within these limits no total overflows. They allow for all the members that a Map can hold, with
 // any weights whose total fits in an Int.
 pub const max_edges = (1 << 32) - 1
 const max_gain: i128 = 1 << 95
-
-// Searches seldom visit more than ten columns for each row. Once they've visited this many in a
-// crowd, an auction is tried. Its rounds seldom take a hundred passes over the edges, unless it's
-// the slower way. These limits only decide which of the two finds the best matching.
-const visits_per_row: u8 = 64
-const auction_passes: u16 = 256
-
-// After this many tries, the rows that are still stuck join however long that takes.
-const max_tries = 24
 
 pub type Gain = i128 where 0 < it <= max_gain
 
@@ -116,11 +107,12 @@ pub spec fn rises<T: Exact>(items: [T], key: fn(T) -> Int) -> Bool {
   }
 }
 
+// Returns a matching that gains the most, with the prices that show it.
 fn solve(
   row_count: Size,
   column_count: Size,
   edges: [Edge],
-  patience: u8 = visits_per_row,
+  thresholds: Thresholds = Thresholds {},
 ) -> Certificate {
   proved require are_distinct_pairs(edges),
     are_in_order(edges, row_count, column_count),
@@ -133,37 +125,8 @@ fn solve(
     and are_edges(result.columns, edges)
 
   var solver = Solver.new(row_count, column_count, edges)
-  var waiting = solver.free_rows(), were_sold = List.filled(row_count, false)
-  var doublings = 0, visits_left: i128? = none
-  for tries in 0..max_tries {
-    invariant solver.rows.size == row_count and solver.columns.size == column_count
-    invariant are_rows_of(solver.rows, edges) and solver.only_lacks(waiting)
-    invariant were_sold.size == row_count and 0 <= doublings <= tries
-
-    waiting = solver.join_each(waiting, Int(patience) << doublings, edit visits_left)
-
-    // A search visits each column at most once, so this few can't take too many visits.
-    if waiting.size <= patience { break }
-
-    // An auction starts the solver over, so it has to cover the crowds of earlier ones too.
-    around = solver.crowd_around(waiting, edges)
-    crowd = List.filled_by(row_count, row => around[row] or were_sold[row])
-
-    // Until it's due, another try allows twice the visits to each column, which frees the rows that
-    // were only a little slow. Its visits all count, even those that stray outside the crowd.
-    unspent = i128(patience) * crowd.count(is_in => is_in) - solver.visits_to(crowd)
-    is_due = unspent <= 0 or is_spent(visits_left)
-    visits_left = if is_due { none } else { unspent }
-    doublings += 1
-    if is_due and solver.auction_off(crowd, edges) {
-      waiting = solver.free_rows()
-      were_sold = crowd
-      doublings = 0
-    }
-  }
-
-  visits_left = none
-  _ = solver.join_each(waiting, none, edit visits_left)
+  stuck = solver.join_in_tries(edges, thresholds)
+  solver.join_all(stuck)
   found = Certificate {
     columns: solver.rows.map(row => row.column),
     row_prices: solver.rows.map(row => row.price),
@@ -237,54 +200,35 @@ fn Solver.free_rows(self) -> List<Size> {
   order.filter(row => @rows[row].column is none)
 }
 
-// Starts over from the best matching of just the crowd's rows, unless the auction gives up.
-fn Solver.auction_off(edit self, crowd: [Bool], edges: [Edge]) -> Bool {
-  proved require are_distinct_pairs(edges),
-    are_in_order(edges, @rows.size, @columns.size),
-    edges.size <= max_edges
-  proved require are_rows_of(@rows, edges), crowd.size == @rows.size
-  claim never panics
-  claim terminates
-  claim @rows.size == old @rows.size and @columns.size == old @columns.size
-  claim are_rows_of(@rows, edges)
-  claim if result { @is_sound() and @is_settled_but_for(none) } else { identical(self, old self) }
-
-  crowded = edges.filter(edge => crowd[edge.row])
-  sold = by_auction(@rows.size, @columns.size, crowded, auction_passes) else return false
-  holders = holders_of(sold.columns, @columns.size)
-  @rows = List.filled_by(@rows.size, at => Row {
-    edges: @rows[at].edges,
-    price: sold.row_prices[at],
-    column: sold.columns[at],
-  })
-
-  @columns =
-    List.filled_by(holders.size, at => Column { price: sold.column_prices[at], row: holders[at] })
-
-  proof best_matching_is_tight(sold, crowded)
-  true
-}
-
-// Returns the rows that are stuck, since their search came to a column that has had `max_visits`,
-// or there were no visits left for it.
-fn Solver.join_each(
-  edit self,
-  waiting: [Size],
-  max_visits: Size?,
-  edit visits_left: i128?,
-) -> List<Size> {
+// Joins each of these rows, however long that takes.
+fn Solver.join_all(edit self, waiting: [Size]) {
   proved require @only_lacks(waiting)
   claim never panics
   claim terminates
-  claim @only_lacks(result) and @has_the_edges_of(old self)
-  claim if max_visits is none and old visits_left is none { result.is_empty() }
+  claim @only_lacks([]) and @has_the_edges_of(old self)
 
-  // A row that was stuck mustn't take the notes of its last search for new ones.
-  for edit column in @columns { column.searched_for = none }
-
-  var stuck = List<Size>()
+  @forget_searches()
   for at, row in waiting {
     // These prices show that the matching is the best one of the rows that have joined.
+    invariant @is_sound() and @is_settled_but_for(none) and @has_the_edges_of(old self)
+    invariant every other in 0..@rows.size { @covers(other) or waiting[at..].has(other) }
+    invariant every later in at..waiting.size { @has_yet_to_join(waiting[later]) }
+
+    _ = @join(row, max_visits: none)
+  }
+}
+
+// Joins those of these rows that it can within the allowance. Returns the others, which are stuck,
+// and how many visits it made.
+fn Solver.join_within(edit self, waiting: [Size], allowance: Allowance) -> (List<Size>, i128) {
+  proved require @only_lacks(waiting)
+  claim never panics
+  claim terminates
+  claim @only_lacks(result.0) and @has_the_edges_of(old self)
+
+  @forget_searches()
+  var stuck = List<Size>(), visits: i128 = 0
+  for at, row in waiting {
     invariant @is_sound() and @is_settled_but_for(none) and @has_the_edges_of(old self)
     invariant every other in 0..@rows.size {
       @covers(other) or stuck.has(other) or waiting[at..].has(other)
@@ -292,22 +236,22 @@ fn Solver.join_each(
 
     invariant every later in at..waiting.size { @has_yet_to_join(waiting[later]) }
     invariant every other in stuck { waiting[..at].has(other) and @rows[other].column is none }
-    invariant if max_visits is none and old visits_left is none {
-      visits_left is none and stuck.is_empty()
-    }
 
-    if is_spent(visits_left) {
+    if allowance.is_spent_by(visits) {
       stuck.push(row)
     } else {
-      if not @join(row, max_visits) { stuck.push(row) }
-      visits_left = visits_left.map(left => left - @visited.size)
+      if not @join(row, allowance.per_column) { stuck.push(row) }
+      visits += @visited.size
     }
   }
 
-  stuck
+  (stuck, visits)
 }
 
-fn is_spent(visits_left: i128?) -> Bool { visits_left is some(left) and left <= 0 }
+// A row that was stuck mustn't take the notes of its last search for new ones.
+fn Solver.forget_searches(edit self) {
+  for edit column in @columns { column.searched_for = none }
+}
 
 // Turns the best matching of the rows so far into the best one that may use this row too. Returns
 // false, and leaves the matching as it was, if the search gives up.

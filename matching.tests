@@ -195,7 +195,15 @@ test "rows that compete are in one part, and tiny parts are put together" {
   expect parts_of(2000, 2000, edges).map(piece => piece.rows.size) == [1000, 256, 256, 256, 232]
 }
 
-// With so little patience, even a few rows get stuck, and are auctioned beside others that aren't.
+fn all_thresholds_at(level: u8) -> Thresholds {
+  Thresholds {
+    first_visits_per_column: level,
+    visits_per_crowded_row: level,
+    few_stuck_rows: level,
+  }
+}
+
+// With such low thresholds, even a few rows get stuck, and are auctioned beside others that aren't.
 test "auctioning a crowd gains as much, however the columns are numbered" (seed: u64) {
   var rng = random.new(seed)
   count = 3 * 24
@@ -209,11 +217,11 @@ test "auctioning a crowd gains as much, however the columns are numbered" (seed:
 
   edges.sort_by(edge => edge.row)
   mirrored = edges.map(edge => Edge { ..edge, column: count - 1 - edge.column })
-  most = gain_and_pairs(edges, solve(count, count, edges, patience: 255).columns).0
-  for patience in [u8(0), 1, 2] {
-    columns = solve(count, count, edges, patience).columns
+  most = gain_and_pairs(edges, solve(count, count, edges, all_thresholds_at(255)).columns).0
+  for thresholds in [u8(0), 1, 2].map(all_thresholds_at) {
+    columns = solve(count, count, edges, thresholds).columns
     expect gain_and_pairs(edges, columns).0 == most
-    expect solve(count, count, mirrored, patience).columns
+    expect solve(count, count, mirrored, thresholds).columns
       == columns.map(column => column.map(at => Size(count - 1 - at)))
   }
 }
