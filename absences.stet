@@ -13,13 +13,13 @@ fn check_absences<Label: Key + Copy + Owned, Member: Key + Copy + Owned>(
 
   absent = away + leaving
   if absent.is_empty() { return }
-  if labels_not_in(absent, before.known_labels()).first() is some(label) {
+  if items_not_in(absent, before.known_labels()).first() is some(label) {
     if before.retired.has(label) { fail :retired_label(label) }
     fail :unknown_label(label)
   }
 
-  if labels_in(away, leaving).first() is some(label) { fail :away_and_leaving(label) }
-  if labels_in(absent, pins.map(pin => pin.label)).first() is some(label) {
+  if items_in(away, leaving).first() is some(label) { fail :away_and_leaving(label) }
+  if items_in(absent, pins.map(pin => pin.label)).first() is some(label) {
     fail :pinned_but_absent(label)
   }
 }

@@ -1,4 +1,5 @@
 // The labels of the new groups, while they're being handed out.
+import ./lists { are_distinct }
 
 pub type Draft<Label: Key + Copy + Owned> {
   pub readonly labels: List<Label?>,
@@ -89,12 +90,6 @@ pub spec fn Draft.extends(self, earlier: Draft<Label>) -> Bool {
     and identical(@withheld, earlier.withheld)
     and @labels.size == earlier.labels.size
     and every group, found in earlier.labels { found is none or @labels[group] == found }
-}
-
-pub spec fn are_distinct<Label: Exact>(labels: [Label]) -> Bool {
-  every i in 0..labels.size {
-    every j in 0..i { labels[i] != labels[j] }
-  }
 }
 
 // Whether giving out more labels could end with these.

@@ -66,15 +66,15 @@ fn history_of<Label: Key + Copy + Owned, Member: Key + Copy + Owned>(
   }
 
   were_resting = before.resting_labels()
-  arrivals = labels_not_in(after.labels, before.labels)
+  arrivals = items_not_in(after.labels, before.labels)
   history = History {
     splits,
     merges,
     retired: before.labels.filter(label => after.retired.has(label))
       + were_resting.filter(label => after.retired.has(label)),
-    created: labels_not_in(arrivals, were_resting),
-    began_resting: labels_in(before.labels, after.resting_labels()),
-    came_back: labels_in(arrivals, were_resting),
+    created: items_not_in(arrivals, were_resting),
+    began_resting: items_in(before.labels, after.resting_labels()),
+    came_back: items_in(arrivals, were_resting),
   }
 
   proof changes_are_exact(history, before, after)
@@ -133,18 +133,4 @@ fn heaviest_first<Label: Owned>(take shares: List<Share<Label>>) -> List<Share<L
 
   shares.sort_by(share => (-share.weight, -share.member_count))
   shares
-}
-
-fn labels_in<Label: Key + Copy + Owned>(labels: [Label], others: [Label]) -> List<Label> {
-  claim result == labels.filter(label => others.has(label))
-
-  included = Set.of(others)
-  labels.filter(label => included.has(label))
-}
-
-fn labels_not_in<Label: Key + Copy + Owned>(labels: [Label], others: [Label]) -> List<Label> {
-  claim result == labels.filter(label => not others.has(label))
-
-  excluded = Set.of(others)
-  labels.filter(label => not excluded.has(label))
 }

@@ -18,6 +18,7 @@
 import graph { UnionFind }
 import random
 import ./frontier { Frontier, Visit }
+import ./lists { rises }
 
 part auction, certificate, crowds, parts, ties, tries
 part proofs/chains, proofs/prices, proofs/search
@@ -98,13 +99,6 @@ pub spec fn are_distinct_pairs(edges: [Edge]) -> Bool {
 pub spec fn are_in_order(edges: [Edge], row_count: Int, column_count: Int) -> Bool {
   rises(edges, edge => edge.row)
     and every edge in edges { edge.row < row_count and edge.column < column_count }
-}
-
-// No item has a smaller key than one before it.
-pub spec fn rises<T: Exact>(items: [T], key: fn(T) -> Int) -> Bool {
-  every i in 0..items.size {
-    every j in 0..i { key(items[j]) <= key(items[i]) }
-  }
 }
 
 // Returns a matching that gains the most, with the prices that show it.

@@ -40,18 +40,3 @@ fn moves_of<Label: Key + Copy + Owned, Member: Key + Copy + Owned>(
 
   moves
 }
-
-fn Partition.members_not_in(self, other: Partition<Member>) -> List<Member> {
-  claim every member: Member {
-    result.has(member) == (@group_of.has(member) and not other.group_of.has(member))
-  }
-
-  claim are_distinct(result)
-
-  var members = List<Member>()
-  for member, _ in @group_of {
-    if not other.group_of.has(member) { members.push(member) }
-  }
-
-  members
-}

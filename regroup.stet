@@ -4,8 +4,9 @@
 pub module
 
 import json { Json }
-import ./draft { Draft, are_distinct, few_labels_are_used }
-import ./matching { Edge, rises }
+import ./draft { Draft, few_labels_are_used }
+import ./lists { are_distinct, items_in, items_not_in, rises }
+import ./matching { Edge }
 
 part absences
 part handout
@@ -13,6 +14,7 @@ part history
 part labeling
 part moves
 part overlaps
+part partition
 part problem
 part refusals
 part remembered
