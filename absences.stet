@@ -13,7 +13,7 @@ fn check_absences<Label: Key + Copy + Owned, Member: Key + Copy + Owned>(
 
   absent = away + leaving
   if absent.is_empty() { return }
-  if items_not_in(absent, before.known_labels()).first() is some(label) {
+  if items_not_in(absent, before.labels_in_use_or_resting()).first() is some(label) {
     if before.retired.has(label) { fail :retired_label(label) }
     fail :unknown_label(label)
   }

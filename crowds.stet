@@ -52,8 +52,8 @@ fn Solver.walk_from(self, starts: [Size], few: Size, edges: [Edge]) -> (List<Boo
   claim terminates
   claim result.0.size == @rows.size and every walk in result.1 { walk.is_within(self) }
 
-  var rivals = List.filled(@columns.size, List<Size>())
-  for edge in edges { rivals[edge.column].push(edge.row) }
+  var untried = List.filled(@columns.size, List<Size>())
+  for edge in edges { untried[edge.column].push(edge.row) }
 
   var crowd = List.filled(@rows.size, false)
   for row in starts { crowd[row] = true }
@@ -64,23 +64,23 @@ fn Solver.walk_from(self, starts: [Size], few: Size, edges: [Edge]) -> (List<Boo
     invariant every walk in walks { walk.is_within(self) }
 
     if walks.size <= few { break }
-    for edit walk in walks { walk.step(self, edit rivals, edit crowd) }
+    for edit walk in walks { walk.step(self, edit untried, edit crowd) }
     walks.retain(walk => walk.done < walk.columns.size)
   }
 
   (crowd, walks)
 }
 
-// Claims one more row that competes for this walk's next column. `rivals` has the rows of each
+// Claims one more row that competes for this walk's next column. `untried` has the rows of each
 // column that no walk has tried yet.
-fn Walk.step(edit self, solver: Solver, edit rivals: List<List<Size>>, edit crowd: List<Bool>) {
-  proved require solver.is_in_range(), @is_within(solver), solver.are_rivals(rivals)
+fn Walk.step(edit self, solver: Solver, edit untried: List<List<Size>>, edit crowd: List<Bool>) {
+  proved require solver.is_in_range(), @is_within(solver), solver.are_rows_by_column(untried)
   proved require crowd.size == solver.rows.size
   claim never panics
-  claim @is_within(solver) and solver.are_rivals(rivals) and crowd.size == old crowd.size
+  claim @is_within(solver) and solver.are_rows_by_column(untried) and crowd.size == old crowd.size
 
   column = @columns.get(@done) else return
-  row = rivals[column].pop() else {
+  row = untried[column].pop() else {
     @done += 1
     return
   }
@@ -95,8 +95,8 @@ spec fn Solver.are_rows(self, rows: [Size]) -> Bool {
   every row in rows { row < @rows.size }
 }
 
-spec fn Solver.are_rivals(self, rivals: [List<Size>]) -> Bool {
-  rivals.size == @columns.size and every rows in rivals { @are_rows(rows) }
+spec fn Solver.are_rows_by_column(self, lists: [List<Size>]) -> Bool {
+  lists.size == @columns.size and every rows in lists { @are_rows(rows) }
 }
 
 spec fn Walk.is_within(self, solver: Solver) -> Bool {

@@ -436,7 +436,7 @@ fn give_leftovers<Label: Key + Copy + Owned, Member: Key + Copy + Owned>(
     :reassign => give_in_order(edit draft, before.labels, draft.open_groups())
     :rest => {
       give_remembering_labels(edit draft, before, after)
-      give_in_order(edit draft, before.known_labels(), draft.open_groups())
+      give_in_order(edit draft, before.labels_in_use_or_resting(), draft.open_groups())
     }
   }
 }

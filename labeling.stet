@@ -24,7 +24,7 @@ pub type Labeling<Label: Key + Copy + Owned, Member: Key + Copy + Owned> {
 
 Labeling is Equal
 
-// Makes a first labeling, or restores one from its `groups()`, `retired.keys()` and `resting`.
+// Makes a first labeling. To carry one over from an earlier run, use `snapshot` and `restore`.
 pub fn Labeling.new(
   groups: [Group<Label, Member>],
   retired: [Label] = [],
@@ -119,5 +119,9 @@ pub fn Labeling.label_of(self, member: Member) -> Label? {
 
 fn Labeling.resting_labels(self) -> List<Label> { @resting.map(group => group.label) }
 
-// The labels in use, and then those that are resting.
-fn Labeling.known_labels(self) -> List<Label> { copy @labels + @resting_labels() }
+// The code's own version of `in_use_or_resting`, which claims use.
+fn Labeling.labels_in_use_or_resting(self) -> List<Label> {
+  claim result == @in_use_or_resting()
+
+  copy @labels + @resting_labels()
+}

@@ -83,14 +83,14 @@ fn part_numbers(row_count: Size, column_count: Size, edges: [Edge]) -> List<Size
   claim terminates
   claim result.size == row_count and every number in result { number <= row_count }
 
-  var rivals = UnionFind.new(), last_rows = List<Size?>.filled(column_count, none)
+  var connected = UnionFind.new(), last_rows = List<Size?>.filled(column_count, none)
   for edge in edges {
-    if replace(edit last_rows[edge.column], edge.row) is some(rival) {
-      _ = rivals.union(rival, edge.row)
+    if replace(edit last_rows[edge.column], edge.row) is some(earlier_row) {
+      _ = connected.union(earlier_row, edge.row)
     }
   }
 
-  first_rows = rivals.labels(row_count)
+  first_rows = connected.labels(row_count)
   var sizes = List<Size>.filled(row_count, 0)
   for edge in edges { sizes[first_rows[edge.row]] += 1 }
 

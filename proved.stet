@@ -73,17 +73,18 @@ pub fn drop_then_regroup<Label: Key + Copy + Owned, Member: Key + Copy + Owned>(
   claim if succeeds { result }
 
   var current = regrouped(start, first).labeling
-  if not is_kept_on(label, start) or is_kept_on(label, current) { return true }
+  if not is_in_use_or_resting(label, start) or is_in_use_or_resting(label, current) { return true }
   for request in later {
     invariant current.retired.has(label)
 
     current = regrouped(current, request).labeling
   }
 
-  not is_kept_on(label, current)
+  not is_in_use_or_resting(label, current)
 }
 
-fn is_kept_on<Label: Key + Copy + Owned, Member: Key + Copy + Owned>(
+// Asks what `in_use_or_resting` would, but as a user can, through the public fields.
+fn is_in_use_or_resting<Label: Key + Copy + Owned, Member: Key + Copy + Owned>(
   label: Label,
   labeling: Labeling<Label, Member>,
 ) -> Bool {

@@ -79,7 +79,7 @@ pub spec fn Problem.is_true_of_renamings<Label: Key + Copy + Owned, Member: Key 
   before: Labeling<Label, Member>,
   renamings: [Renaming<Label>],
 ) -> Bool {
-  known = before.in_use_or_resting()
+  old_names = before.in_use_or_resting()
   match self {
     :unknown_label(label) => not before.has_had(label)
       and any renaming in renamings { renaming.from == label }
@@ -90,9 +90,9 @@ pub spec fn Problem.is_true_of_renamings<Label: Key + Copy + Owned, Member: Key 
         one.from == label and other.from == label and one.to != other.to
       }
     }
-    :name_taken(name) => any at, label in known {
+    :name_taken(name) => any at, label in old_names {
       name_after(renamings, label) == name
-        and any earlier in 0..at { name_after(renamings, known[earlier]) == name }
+        and any earlier in 0..at { name_after(renamings, old_names[earlier]) == name }
     }
     else => false
   }

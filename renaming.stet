@@ -40,7 +40,7 @@ pub fn Labeling.rename(self, renamings: [Renaming<Label>]) -> Labeling<Label, Me
   }
 
   new_names = new_names_of(self, renamings)
-  old_names = @known_labels()
+  old_names = @labels_in_use_or_resting()
   var taken = Set<Label>()
   for at, label in old_names {
     invariant taken.keys() == old_names[..at].map(done => name_after(renamings, done))
@@ -82,11 +82,11 @@ fn new_names_of<Label: Key + Copy + Owned, Member: Key + Copy + Owned>(
     every label: Label { name_in(result, label) == name_after(renamings, label) }
   }
 
-  known = Set.of(before.known_labels())
+  old_names = Set.of(before.labels_in_use_or_resting())
   var new_names = Map<Label, Label>()
   for at, Renaming { from, to } in renamings {
     invariant every done in renamings[..at] {
-      known.has(done.from) and new_names.get(done.from) == done.to
+      old_names.has(done.from) and new_names.get(done.from) == done.to
     }
 
     invariant every label, name in new_names {
@@ -94,7 +94,7 @@ fn new_names_of<Label: Key + Copy + Owned, Member: Key + Copy + Owned>(
     }
 
     if before.retired.has(from) { fail :retired_label(from) }
-    if not known.has(from) { fail :unknown_label(from) }
+    if not old_names.has(from) { fail :unknown_label(from) }
     if new_names.put(from, to) is some(earlier) and earlier != to { fail :two_new_names(from) }
   }
 

@@ -11,6 +11,7 @@ pub spec fn Labeling.is_resting(self, label: Label) -> Bool {
   any group in @resting { group.label == label }
 }
 
+// The labels in use, and then those that are resting.
 pub spec fn Labeling.in_use_or_resting(self) -> List<Label> {
   @labels + @resting.map(group => group.label)
 }

@@ -54,12 +54,12 @@ proof fn old_names_retire<Label: Key + Copy + Owned, Member: Key + Copy + Owned>
     after.retired.has(label)
       == (before.has_had(label) and not after.labels.has(label) and not after.is_resting(label))
   } by {
-    is_known(before, old_names, label)
-    is_known(after, new_names, label)
+    in_use_or_resting_has_both_kinds(before, old_names, label)
+    in_use_or_resting_has_both_kinds(after, new_names, label)
   }
 }
 
-proof fn is_known<Label: Key + Copy + Owned, Member: Key + Copy + Owned>(
+proof fn in_use_or_resting_has_both_kinds<Label: Key + Copy + Owned, Member: Key + Copy + Owned>(
   labeling: Labeling<Label, Member>,
   names: [Label],
   label: Label,
