@@ -1,5 +1,6 @@
 // The labels of the new groups, while they're being handed out.
 import ./lists { are_distinct }
+import ./matching
 
 pub type Draft<Label: Key + Copy + Owned> {
   pub readonly labels: List<Label?>,
@@ -45,6 +46,56 @@ pub fn Draft.give(edit self, group: Size, label: Label) {
 
   @labels[group] = label
   @holders[label] = group
+}
+
+// Gives each label that's still free to the next of the groups, until either runs out.
+pub fn Draft.give_in_order(edit self, labels: [Label], open_groups: [Size]) {
+  proved require are_distinct(open_groups),
+    every group in open_groups { @labels.get(group) is some(none) }
+  claim never panics
+  claim @only_adds(old self, labels)
+  claim (every label in labels { @has_used(label) })
+    or every group in open_groups { @labels.get(group) is some(some(_)) }
+
+  var next = 0
+  for at, label in labels {
+    invariant every later in next..open_groups.size { @labels[open_groups[later]] is none }
+    invariant next == open_groups.size or every done in labels[..at] { @has_used(done) }
+    invariant every group in open_groups[..next] { @labels.get(group) is some(some(_)) }
+
+    if next < open_groups.size and @is_free(label) {
+      @give(open_groups[next], label)
+      next += 1
+    }
+  }
+}
+
+// Gives each label to the group that it was matched with, if any.
+pub fn Draft.give_matched(edit self, labels: [Label], columns: [Size?]) {
+  proved require are_distinct(labels), columns.size == labels.size, matching.is_matching(columns)
+  proved require every from, found in columns {
+    if found is some(to) {
+      @labels.get(to) is some(none) and not @has_used(labels[from])
+    }
+  }
+
+  claim never panics
+  claim @only_adds(old self, labels)
+  claim every from, found in columns {
+    if found is some(to) { to < @labels.size and @labels[to] == labels[from] }
+  }
+
+  for from, found in columns {
+    invariant every to, given in @labels {
+      given == (old self).labels[to] or any done in 0..from { columns[done] == to }
+    }
+
+    invariant every done in 0..from {
+      if columns[done] is some(to) { to < @labels.size and @labels[to] == labels[done] }
+    }
+
+    if found is some(to) { @give(to, labels[from]) }
+  }
 }
 
 // Withholds each of these labels that's still free.

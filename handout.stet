@@ -1,4 +1,13 @@
-// The rounds in which labels are handed out. None takes back what an earlier one gave.
+// Hands out labels in these rounds, each of which has a file in rounds/. None takes back what an
+// earlier one gave, and none gives a label that's away or leaving.
+//
+// 1. pinned: Pinned labels go to their groups.
+// 2. best: Old labels go where they keep the most in place.
+// 3. empty: The labels of old empty groups go to new empty groups.
+// 4. remembered: With :rest, resting labels go back to members that they remember.
+// 5. leftovers: With :reassign or :rest, the other old labels go to any groups that have none. With
+//    :rest, so do the other resting labels after them.
+// 6. fresh: The groups that still have none get fresh labels.
 part of regroup
 
 fn hand_out<Label: Key + Copy + Owned, Member: Key + Copy + Owned>(
@@ -222,291 +231,6 @@ fn completed<Label: Key + Copy + Owned, Member: Key + Copy + Owned>(
   )
 
   Labeling { labels, resting, retired, partition }
-}
-
-fn give_pinned_labels<Label: Key + Copy + Owned, Member: Owned>(
-  edit draft: Draft<Label>,
-  pins: [Pin<Label>],
-) fails Problem<Label, Member> {
-  proved require draft.withheld.is_empty(), every found in draft.labels { found is none }
-  claim draft.extends(old draft)
-  claim if fails problem {
-    problem.is_true_of_pins(pins, draft.labels.size, draft.retired)
-  }
-
-  claim if succeeds {
-    every pin in pins { draft.labels.get(pin.group) == some(some(pin.label)) }
-  }
-
-  claim every group, found in draft.labels {
-    found == (old draft).labels[group]
-      or any pin in pins { pin.group == group and found == pin.label }
-  }
-
-  claim every labels: List<Label> {
-    if (old draft).leads_to(labels) and every pin in pins {
-      labels.get(pin.group) == pin.label and not draft.retired.has(pin.label)
-    } {
-      succeeds
-    }
-  }
-
-  for pin in pins {
-    if not 0 <= pin.group < draft.labels.size { fail :no_such_group(pin.group) }
-    if draft.retired.has(pin.label) { fail :retired_label(pin.label) }
-    if draft.labels[pin.group] == pin.label { continue }  // The same pin was listed before.
-    if not draft.is_free(pin.label) { fail :duplicate_label(pin.label) }
-    if not draft.is_open(pin.group) { fail :group_pinned_twice(pin.group) }
-    draft.give(pin.group, pin.label)
-  }
-}
-
-// Matches the old labels and the new groups that the pins left free. Each pair is a label that
-// keeps a member, so of the matchings that gain the most, the one with the most pairs is wanted.
-fn give_best_matches<Label: Key + Copy + Owned>(
-  edit draft: Draft<Label>,
-  old_labels: [Label],
-  overlaps: [Overlap],
-) {
-  proved require can_match(overlaps), are_between(overlaps, old_labels.size, draft.labels.size)
-  proved require are_distinct(old_labels),
-    every label in old_labels { not draft.retired.has(label) }
-  claim never panics
-  claim draft.only_adds(old draft, old_labels)
-  claim every rival: List<Label> {
-    every labels: List<Label> {
-      if (old draft).leads_to(rival) and draft.leads_to(labels) {
-        keeps_no_more(overlaps, old_labels, rival, labels)
-      }
-    }
-  }
-
-  claim every same: List<Label> {
-    if (old draft).leads_to(same) and all_stay(overlaps, old_labels, same) {
-      every overlap in overlaps { draft.labels[overlap.to] == old_labels[overlap.from] }
-    }
-  }
-
-  spec pinned = draft
-  edges = free_edges(draft, old_labels, overlaps)
-  columns = matching.best_matching(old_labels.size, draft.labels.size, edges)
-  give_matched(edit draft, old_labels, columns)
-  prove every rival: List<Label> {
-    every labels: List<Label> {
-      if pinned.leads_to(rival) and draft.leads_to(labels) {
-        keeps_no_more(overlaps, old_labels, rival, labels)
-      }
-    }
-  } by {
-    best_matching_keeps_most(pinned, old_labels, overlaps, edges, columns, rival, labels)
-  }
-
-  prove every same: List<Label> {
-    if pinned.leads_to(same) and all_stay(overlaps, old_labels, same) {
-      every overlap in overlaps { draft.labels[overlap.to] == old_labels[overlap.from] }
-    }
-  } by {
-    best_matching_keeps_all(pinned, old_labels, overlaps, edges, columns, same)
-  }
-}
-
-// Gives each label to the group that it was matched with, if any.
-fn give_matched<Label: Key + Copy + Owned>(
-  edit draft: Draft<Label>,
-  labels: [Label],
-  columns: [Size?],
-) {
-  proved require are_distinct(labels), columns.size == labels.size, matching.is_matching(columns)
-  proved require every from, found in columns {
-    if found is some(to) {
-      draft.labels.get(to) is some(none) and not draft.has_used(labels[from])
-    }
-  }
-
-  claim never panics
-  claim draft.only_adds(old draft, labels)
-  claim every from, found in columns {
-    if found is some(to) { to < draft.labels.size and draft.labels[to] == labels[from] }
-  }
-
-  for from, found in columns {
-    invariant every to, given in draft.labels {
-      given == (old draft).labels[to] or any done in 0..from { columns[done] == to }
-    }
-
-    invariant every done in 0..from {
-      if columns[done] is some(to) { to < draft.labels.size and draft.labels[to] == labels[done] }
-    }
-
-    if found is some(to) { draft.give(to, labels[from]) }
-  }
-}
-
-fn free_edges<Label: Key + Copy + Owned>(
-  draft: Draft<Label>,
-  old_labels: [Label],
-  overlaps: [Overlap],
-) -> List<Edge> {
-  proved require can_match(overlaps), are_between(overlaps, old_labels.size, draft.labels.size)
-  claim never panics
-  claim every edge in result { is_free_edge(edge, draft, old_labels) }
-  claim matching.are_distinct_pairs(result) and are_free_edges(result, draft, old_labels, overlaps)
-  claim matching.are_in_order(result, old_labels.size, draft.labels.size)
-    and result.size <= overlaps.size
-
-  survivor_count = overlaps.sum(overlap => overlap.count)
-  var edges = List<Edge>()
-  for at, overlap in overlaps {
-    invariant matching.are_distinct_pairs(edges) and edges.size <= at
-    invariant every edge in edges { is_free_edge(edge, draft, old_labels) }
-    invariant matching.are_in_order(edges, old_labels.size, draft.labels.size)
-    invariant every edge in edges {
-      any done in overlaps[..at] { done.from == edge.row and done.to == edge.column }
-    }
-
-    invariant every columns: List<Size?> {
-      matching.total_gain(edges, columns)
-        == free_gain(draft, old_labels, overlaps[..at], columns, survivor_count + 1)
-    }
-
-    invariant every columns: List<Size?> {
-      matching.pair_count(edges, columns) == free_pairs(draft, old_labels, overlaps[..at], columns)
-    }
-
-    if draft.is_open(overlap.to) and draft.is_free(old_labels[overlap.from]) {
-      edges.push(Edge {
-        row: overlap.from,
-        column: overlap.to,
-        gain: gain_of(overlap, survivor_count),
-      })
-    }
-  }
-
-  edges
-}
-
-// One unit of weight is worth more than all the members together, so their number only breaks ties.
-// Without it, members that weigh nothing could move for no reason.
-fn gain_of(overlap: Overlap, survivor_count: Size) -> matching.Gain {
-  proved require 0 < overlap.count <= survivor_count <= matching.max_edges
-  claim never panics
-
-  i128(overlap.weight) * (survivor_count + 1) + overlap.count
-}
-
-// An empty group overlaps nothing, but one that's still there has to keep its label.
-fn give_labels_of_empty_groups<Label: Key + Copy + Owned, Member: Key + Copy + Owned>(
-  edit draft: Draft<Label>,
-  before: Labeling<Label, Member>,
-  after: Partition<Member>,
-) {
-  proved require draft.labels.size == after.groups.size
-  claim draft.only_adds(old draft, before.labels) and has_paired_empty_groups(draft, before, after)
-
-  var labels_of_empty = List<Label>()
-  for from, label in before.labels {
-    invariant every each in labels_of_empty { before.labels.has(each) }
-    invariant every done in 0..from {
-      if before.partition.groups[done].is_empty() { labels_of_empty.has(before.labels[done]) }
-    }
-
-    if before.partition.groups[from].is_empty() { labels_of_empty.push(label) }
-  }
-
-  empty_groups = draft.open_groups().filter(to => after.groups[to].is_empty())
-  give_in_order(edit draft, labels_of_empty, empty_groups)
-}
-
-fn give_leftovers<Label: Key + Copy + Owned, Member: Key + Copy + Owned>(
-  edit draft: Draft<Label>,
-  before: Labeling<Label, Member>,
-  after: Partition<Member>,
-  leftovers: Leftovers,
-) {
-  spec offered = if leftovers is :rest { before.in_use_or_resting() } else { before.labels }
-
-  proved require draft.labels.size == after.groups.size
-  claim draft.only_adds(old draft, offered)
-  claim if leftovers is not :retire {
-    draft.is_full() or every label in offered { draft.has_used(label) }
-  }
-
-  match leftovers {
-    :retire => {}
-    :reassign => give_in_order(edit draft, before.labels, draft.open_groups())
-    :rest => {
-      give_remembering_labels(edit draft, before, after)
-      give_in_order(edit draft, before.labels_in_use_or_resting(), draft.open_groups())
-    }
-  }
-}
-
-// Gives each label that's still free to the next of the groups, until either runs out.
-fn give_in_order<Label: Key + Copy + Owned>(
-  edit draft: Draft<Label>,
-  labels: [Label],
-  open_groups: [Size],
-) {
-  proved require are_distinct(open_groups),
-    every group in open_groups { draft.labels.get(group) is some(none) }
-  claim never panics
-  claim draft.only_adds(old draft, labels)
-  claim (every label in labels { draft.has_used(label) })
-    or every group in open_groups { draft.labels.get(group) is some(some(_)) }
-
-  var next = 0
-  for at, label in labels {
-    invariant every later in next..open_groups.size { draft.labels[open_groups[later]] is none }
-    invariant next == open_groups.size or every done in labels[..at] { draft.has_used(done) }
-    invariant every group in open_groups[..next] { draft.labels.get(group) is some(some(_)) }
-
-    if next < open_groups.size and draft.is_free(label) {
-      draft.give(open_groups[next], label)
-      next += 1
-    }
-  }
-}
-
-fn give_fresh_labels<Label: Key + Copy + Owned, Member: Owned>(
-  edit draft: Draft<Label>,
-  fresh_label: fn(Int) -> Label?,
-) fails Problem<Label, Member> {
-  claim draft.extends(old draft)
-  claim if (old draft).is_full() { succeeds }
-  claim if succeeds { draft.is_full() }
-  claim if fails problem { problem is :out_of_labels | :repeated_fresh_label(_) }
-  claim if fails :out_of_labels {
-    any n in 0..draft.labels.size + draft.barred_labels().size { fresh_label(n) is none }
-  }
-
-  claim if fails :repeated_fresh_label(label) {
-    any n: Size {
-      fresh_label(n) == label and any earlier in 0..n { fresh_label(earlier) == label }
-    }
-  }
-
-  var offered = Set<Label>()
-  open_groups = draft.open_groups()
-  for at, group in open_groups {
-    invariant draft.extends(old draft)
-      and every done in open_groups[..at] { draft.labels[done] is not none }
-    invariant every n, label in offered.keys() { fresh_label(n) == label and draft.has_used(label) }
-
-    while draft.is_open(group) {
-      // Every label offered so far is in use, withheld or retired, which limits how many there can
-      // be.
-      invariant every n, label in offered.keys() {
-        fresh_label(n) == label and draft.has_used(label)
-      }
-
-      proof few_labels_are_used(draft, offered.keys())
-      label = fresh_label(offered.size) else fail :out_of_labels
-
-      // A function that repeats itself could keep this loop going forever.
-      if not offered.add(label) { fail :repeated_fresh_label(label) }
-      if draft.is_free(label) { draft.give(group, label) }
-    }
-  }
 }
 
 // Each old or resting label that got no group either retires or rests, so none is taken as fresh.

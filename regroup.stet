@@ -9,6 +9,7 @@ import ./lists { are_distinct, items_in, items_not_in, rises }
 import ./matching { Edge }
 
 part absences
+part edges
 part handout
 part history
 part labeling
@@ -17,10 +18,10 @@ part overlaps
 part partition
 part problem
 part refusals
-part remembered
 part renaming
 part rules
 part snapshot
+part rounds/best, rounds/empty, rounds/fresh, rounds/leftovers, rounds/pinned, rounds/remembered
 part proofs/fates, proofs/optimal, proofs/saving, proofs/shares, proofs/tally, proofs/unchanged
 
 // Says that the new group at this position must get this label, which can be old, resting or new.

@@ -14,7 +14,7 @@ fn give_remembering_labels<Label: Key + Copy + Owned, Member: Key + Copy + Owned
 
   edges = remembered_edges(draft, before.resting, after)
   columns = matching.best_matching(before.resting.size, draft.labels.size, edges)
-  give_matched(edit draft, before.resting_labels(), columns)
+  draft.give_matched(before.resting_labels(), columns)
 }
 
 // A free label gains 1 from an open group for each of its members that it remembers.
