@@ -4,21 +4,20 @@ import ./matching
 
 pub type Draft<Label: Key + Copy + Owned> {
   pub readonly labels: List<Label?>,
-  pub readonly retired: Set<Label>,
-  // Labels that no group can have this time, whether or not they go on to retire.
-  pub readonly withheld: Set<Label>,
+  // The labels that are away or leaving.
+  pub readonly absent: Set<Label>,
   // The position of the group that has each label.
   holders: Map<Label, Size>,
 }
   // `holders` is the inverse of `labels`, so no label goes to two groups.
   claim every group, found in @labels {
-    if found is some(label) { @holders.get(label) == group and not @bars(label) }
+    if found is some(label) { @holders.get(label) == group and not @absent.has(label) }
   }
 
   claim every label, group in @holders { group < @labels.size and @labels[group] == label }
 
-pub fn Draft.new(group_count: Size, take retired: Set<Label>) -> Draft<Label> {
-  Draft { labels: List.filled(group_count, none), retired, withheld: Set(), holders: Map() }
+pub fn Draft.new(group_count: Size, take absent: Set<Label>) -> Draft<Label> {
+  Draft { labels: List.filled(group_count, none), absent, holders: Map() }
 }
 
 pub fn Draft.is_open(self, group: Size) -> Bool { @labels[group] is none }
@@ -26,11 +25,14 @@ pub fn Draft.is_open(self, group: Size) -> Bool { @labels[group] is none }
 pub fn Draft.is_free(self, label: Label) -> Bool {
   claim result == not @has_used(label)
 
-  not @holders.has(label) and not @retired.has(label) and not @withheld.has(label)
+  not @holders.has(label) and not @absent.has(label)
 }
 
-// Whether a label is withheld, and hasn't been retired since.
-pub fn Draft.rests(self, label: Label) -> Bool { @withheld.has(label) and not @retired.has(label) }
+pub fn Draft.has_given(self, label: Label) -> Bool {
+  claim result == @labels.has(label)
+
+  @holders.has(label)
+}
 
 pub fn Draft.open_groups(self) -> List<Size> {
   claim are_distinct(result)
@@ -98,47 +100,17 @@ pub fn Draft.give_matched(edit self, labels: [Label], columns: [Size?]) {
   }
 }
 
-// Withholds each of these labels that's still free.
-pub fn Draft.withhold(edit self, labels: [Label]) {
-  claim @labels == old @labels and identical(@retired, old @retired)
-  claim every label: Label {
-    @withheld.has(label)
-      == ((old @withheld).has(label) or (labels.has(label) and not (old self).has_used(label)))
-  }
+// Returns the label of each group.
+pub fn Draft.finish(self) -> List<Label> {
+  proved require @is_full()
+  claim @leads_to(result)
 
-  free = labels.filter(label => @is_free(label))
-  @withheld.extend(free)
-}
-
-pub fn Draft.retire(edit self, labels: [Label]) {
-  proved require every label in labels { not @labels.has(label) }
-  claim @labels == old @labels and identical(@withheld, old @withheld)
-  claim every label: Label {
-    @retired.has(label) == ((old @retired).has(label) or labels.has(label))
-  }
-
-  @retired.extend(labels)
-}
-
-// Returns the label of each group, and the retired labels.
-pub fn Draft.finish(take self) -> (List<Label>, Set<Label>) {
-  claim result.0.size == old @labels.size and identical(result.1, old @retired)
-  claim every group, label in result.0 {
-    (old @labels)[group] == label and not (old self).bars(label)
-  }
-
-  claim are_distinct(result.0)
-
-  (
-    @labels.map(label => label else panic("a draft is finished once every group has a label")),
-    take @retired,
-  )
+  @labels.map(label => label else panic("a draft is finished once every group has a label"))
 }
 
 // Whether an earlier draft leads to this one just by giving out more labels.
 pub spec fn Draft.extends(self, earlier: Draft<Label>) -> Bool {
-  identical(@retired, earlier.retired)
-    and identical(@withheld, earlier.withheld)
+  identical(@absent, earlier.absent)
     and @labels.size == earlier.labels.size
     and every group, found in earlier.labels { found is none or @labels[group] == found }
 }
@@ -147,7 +119,7 @@ pub spec fn Draft.extends(self, earlier: Draft<Label>) -> Bool {
 pub spec fn Draft.leads_to(self, labels: [Label]) -> Bool {
   labels.size == @labels.size
     and are_distinct(labels)
-    and (every label in labels { not @withheld.has(label) })
+    and (every label in labels { not @absent.has(label) })
     and every group, found in @labels { found is none or found == labels[group] }
 }
 
@@ -162,24 +134,4 @@ pub spec fn Draft.is_full(self) -> Bool {
   every found in @labels { found is not none }
 }
 
-pub spec fn Draft.bars(self, label: Label) -> Bool { @retired.has(label) or @withheld.has(label) }
-
-pub spec fn Draft.barred_labels(self) -> List<Label> {
-  claim result.all_distinct(label => label)
-    and every label: Label { result.has(label) == @bars(label) }
-
-  @retired.keys() + @withheld.keys().filter(label => not @retired.has(label))
-}
-
-pub spec fn Draft.has_used(self, label: Label) -> Bool { @labels.has(label) or @bars(label) }
-
-pub proof fn few_labels_are_used<Label: Key + Copy + Owned>(draft: Draft<Label>, labels: [Label]) {
-  require not draft.is_full(), are_distinct(labels), every label in labels { draft.has_used(label) }
-  claim labels.size < draft.labels.size + draft.barred_labels().size
-
-  pigeonhole(
-    labels.map(label => some(label)) + [none],
-    found => found,
-    draft.labels + draft.barred_labels().map(label => some(label)),
-  )
-}
+pub spec fn Draft.has_used(self, label: Label) -> Bool { @labels.has(label) or @absent.has(label) }

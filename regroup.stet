@@ -4,12 +4,13 @@
 pub module
 
 import json { Json }
-import ./draft { Draft, few_labels_are_used }
+import ./draft { Draft }
 import ./lists { are_distinct, items_in, items_not_in, rises }
 import ./matching { Edge }
 
 part absences
 part edges
+part fates
 part handout
 part history
 part labeling

@@ -111,3 +111,79 @@ proof fn resting_labels_rest<Label: Key + Copy + Owned, Member: Key + Copy + Own
   prove resting.has(last) == labeling.is_resting(last)
   resting_labels_rest(labeling, labels[..labels.size - 1])
 }
+
+proof fn few_labels_are_taken<Label: Key + Copy + Owned, Member: Key + Copy + Owned>(
+  draft: Draft<Label>,
+  before: Labeling<Label, Member>,
+  labels: [Label],
+) {
+  require not draft.is_full(), are_distinct(labels)
+  require every label in labels { draft.labels.has(label) or before.has_had(label) }
+  claim labels.size < draft.labels.size + before.label_count()
+
+  pigeonhole(
+    labels.map(label => some(label)) + [none],
+    found => found,
+    draft.labels + (before.retired.keys() + before.in_use_or_resting()).map(label => some(label)),
+  )
+}
+
+// This is the rule of `retires_unused`, for one label and a draft.
+spec fn retires<Label: Key + Copy + Owned, Member: Key + Copy + Owned>(
+  label: Label,
+  draft: Draft<Label>,
+  before: Labeling<Label, Member>,
+  leftovers: Leftovers,
+  away: [Label],
+  leaving: [Label],
+) -> Bool {
+  is_left_over = before.labels.has(label) and not draft.labels.has(label) and not away.has(label)
+  leaving.has(label) or (is_left_over and leftovers is not :rest)
+}
+
+// This is `rests_the_others` for a draft, and what a Labeling's claims ask of resting labels.
+spec fn are_the_resting<Label: Key + Copy + Owned, Member: Key + Copy + Owned>(
+  resting: [Group<Label, Member>],
+  draft: Draft<Label>,
+  before: Labeling<Label, Member>,
+  retired: Set<Label>,
+) -> Bool {
+  resting
+      == (before.resting + before.group_list()).filter(group => rests(group.label, draft, retired))
+    and are_distinct(resting.map(group => group.label))
+    and every group in resting {
+      rests(group.label, draft, retired) and are_distinct(group.members)
+    }
+}
+
+// The labels that are retired or resting are just the earlier ones that the draft hasn't given.
+spec fn Fates.has_the_unused(self, draft: Draft<Label>, before: Labeling<Label, Member>) -> Bool {
+  every label: Label {
+    (@retired.has(label) or any group in @resting { group.label == label })
+      == (before.has_had(label) and not draft.labels.has(label))
+  }
+}
+
+// So the fates that were decided before the last round are those of the finished labeling.
+proof fn fresh_labels_change_no_fate<Label: Key + Copy + Owned, Member: Key + Copy + Owned>(
+  fates: Fates<Label, Member>,
+  draft: Draft<Label>,
+  labels: [Label],
+  before: Labeling<Label, Member>,
+) {
+  require are_the_resting(fates.resting, draft, before, fates.retired)
+  require fates.has_the_unused(draft, before), draft.leads_to(labels)
+  require every label in labels { draft.labels.has(label) or not before.has_had(label) }
+  claim every label in labels { not fates.retired.has(label) }
+  claim every group in fates.resting { not labels.has(group.label) }
+  claim every label in before.labels { labels.has(label) == draft.labels.has(label) }
+  claim fates.resting == (before.resting + before.group_list()).filter(
+    group => not labels.has(group.label) and not fates.retired.has(group.label)
+  )
+
+  filter_same(
+    before.resting + before.group_list(),
+    group => rests(group.label, draft, fates.retired),
+    group => not labels.has(group.label) and not fates.retired.has(group.label),
+  )
+}

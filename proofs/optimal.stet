@@ -10,7 +10,7 @@ proof fn best_matching_keeps_most<Label: Key + Copy + Owned>(
   rival: [Label],
   labels: [Label],
 ) {
-  require are_distinct(old_labels), every label in old_labels { not pinned.retired.has(label) }
+  require are_distinct(old_labels)
   require are_between(overlaps, old_labels.size, pinned.labels.size)
   require are_free_edges(edges, pinned, old_labels, overlaps), matching.is_best(edges, columns)
   require pinned.leads_to(rival), pinned.leads_to(labels)
@@ -217,7 +217,7 @@ spec fn Overlap.is_free_in<Label: Key + Copy + Owned>(
     and @to < draft.labels.size
     and draft.labels[@to] is none
     and not draft.labels.has(old_labels[@from])
-    and not draft.bars(old_labels[@from])
+    and not draft.absent.has(old_labels[@from])
 }
 
 spec fn Overlap.is_matched_by(self, columns: [Size?]) -> Bool {

@@ -149,7 +149,7 @@ proof fn draft_restores<Label: Key + Copy + Owned, Member: Key + Copy + Owned>(
   }
 
   require has_paired_empty_groups(draft, before, after),
-    every label in before.labels { not draft.bars(label) }
+    every label in before.labels { not draft.absent.has(label) }
   claim restores(draft.labels, before, after)
 
   prove every to, members in after.groups {
@@ -168,5 +168,19 @@ proof fn draft_restores<Label: Key + Copy + Owned, Member: Key + Copy + Owned>(
     pigeonhole(draft.labels, found => found, before.labels.map(label => some(label)))
   } else {
     pigeonhole(before.labels, label => some(label), draft.labels)
+  }
+}
+
+// A draft that restores every label is full, so the later rounds change nothing.
+proof fn restoring_reorders<Label: Key + Copy + Owned, Member: Key + Copy + Owned>(
+  draft: Draft<Label>,
+  before: Labeling<Label, Member>,
+  after: Labeling<Label, Member>,
+) {
+  require draft.leads_to(after.labels)
+  claim if restores(draft.labels, before, after.partition) { after.reorders(before) }
+
+  prove if draft.is_full() {
+    every label: Label { after.labels.has(label) == draft.labels.has(label) }
   }
 }

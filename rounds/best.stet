@@ -9,8 +9,7 @@ fn give_best_matches<Label: Key + Copy + Owned>(
   overlaps: [Overlap],
 ) {
   proved require can_match(overlaps), are_between(overlaps, old_labels.size, draft.labels.size)
-  proved require are_distinct(old_labels),
-    every label in old_labels { not draft.retired.has(label) }
+  proved require are_distinct(old_labels)
   claim never panics
   claim draft.only_adds(old draft, old_labels)
   claim every rival: List<Label> {

@@ -4,12 +4,10 @@ part of regroup
 fn give_leftovers<Label: Key + Copy + Owned, Member: Key + Copy + Owned>(
   edit draft: Draft<Label>,
   before: Labeling<Label, Member>,
-  after: Partition<Member>,
   leftovers: Leftovers,
 ) {
   spec offered = if leftovers is :rest { before.in_use_or_resting() } else { before.labels }
 
-  proved require draft.labels.size == after.groups.size
   claim draft.only_adds(old draft, offered)
   claim if leftovers is not :retire {
     draft.is_full() or every label in offered { draft.has_used(label) }
@@ -18,9 +16,6 @@ fn give_leftovers<Label: Key + Copy + Owned, Member: Key + Copy + Owned>(
   match leftovers {
     :retire => {}
     :reassign => draft.give_in_order(before.labels, draft.open_groups())
-    :rest => {
-      give_remembering_labels(edit draft, before, after)
-      draft.give_in_order(before.labels_in_use_or_resting(), draft.open_groups())
-    }
+    :rest => draft.give_in_order(before.labels_in_use_or_resting(), draft.open_groups())
   }
 }
