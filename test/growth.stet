@@ -1,7 +1,8 @@
 // Checks that ordinary groupings don't make the time grow with the square of the number of members.
 import random
 import regroup { Labeling, Regrouping }
-import tasks
+import ./helpers/shapes { in_groups_of, labeled, members_from, scattered }
+import ./helpers/timing { timed_within }
 
 const member_count = 120_000
 
@@ -14,21 +15,13 @@ fn in_time(
   groups: List<List<Int>>,
   weights: [Int],
 ) -> Regrouping<Int, Int> {
-  tasks.isolated(limits: tasks.Limits { cpu: :total(time_limit) }, () => {
-    before.regroup(groups, member => weights[member], n => n)
-  }) catch tasks.StopReport(report) {
-    panic("{name}: {report}")
-  }
-}
-
-fn in_groups_of(size: Size, members: [Int]) -> List<List<Int>> {
-  members.chunks(size).map(group => copy group)
+  timed_within(time_limit, name, () => before.regroup(groups, member => weights[member], n => n)).0
 }
 
 fn try_sorting_into_tiers(edit rng: random.Rng) {
   ratings = List.filled_by(member_count, _ => rng.below(1_000_000))
-  members = List.filled_by(member_count, member => member)
-  teams = Labeling<Int, Int>.new([]).regroup(in_groups_of(3, members), _ => 1, n => n).labeling
+  members = members_from(0, member_count)
+  teams = labeled(in_groups_of(3, members))
   tiers = in_groups_of(3, members.sorted_by(member => ratings[member]))
   rising = in_time("teams into tiers", teams, tiers, ratings)
   falling = in_time("teams into falling tiers", teams, tiers.reversed(), ratings)
@@ -39,17 +32,12 @@ fn try_sorting_into_tiers(edit rng: random.Rng) {
 
 // With equal weights, this leaves thousands of ties.
 fn try_scattering_teams(edit rng: random.Rng, chance: F64) {
-  members = List.filled_by(member_count, member => member)
-  teams = Labeling<Int, Int>.new([]).regroup(in_groups_of(4, members), _ => 1, n => n).labeling
-  var groups = List.filled(teams.labels.size, List<Int>())
-  for member in members {
-    groups[if rng.chance(chance) { rng.below(groups.size) } else { member / 4 }].push(member)
-  }
-
+  change = scattered(edit rng, in_groups_of(4, members_from(0, member_count)), chance)
+  teams = labeled(change.olds)
   name = "teams scattered with a chance of {chance}"
   weights = List.filled(member_count, 1)
-  forward = in_time(name, teams, groups, weights)
-  backward = in_time(name, Labeling<Int, Int>.new(teams.groups().reversed()), groups, weights)
+  forward = in_time(name, teams, change.news, weights)
+  backward = in_time(name, Labeling<Int, Int>.new(teams.groups().reversed()), change.news, weights)
   if forward.history.retired.size != backward.history.retired.size {
     panic("the order of the old groups decided how many labels retire")
   }
@@ -57,14 +45,9 @@ fn try_scattering_teams(edit rng: random.Rng, chance: F64) {
 
 type Grouping = at_random | by_range | by_remainder | by_rating
 
-fn grouped(
-  edit rng: random.Rng,
-  grouping: Grouping,
-  size: Size,
-  ratings: [Int],
-) -> List<List<Int>> {
-  var members = List.filled_by(member_count, member => member)
-  match grouping {
+fn Grouping.groups(self, edit rng: random.Rng, size: Size, ratings: [Int]) -> List<List<Int>> {
+  var members = members_from(0, member_count)
+  match self {
     :at_random => rng.shuffle(edit members)
     :by_range => {}
     :by_remainder => members.sort_by_int(member => member % (member_count / size))
@@ -77,11 +60,11 @@ fn grouped(
 fn try_each_pair_of_groupings(edit rng: random.Rng, old_size: Size, new_size: Size) {
   ratings = List.filled_by(member_count, _ => rng.below(1_000_000))
   for from in Grouping.all {
-    old_groups = grouped(edit rng, from, old_size, ratings)
-    before = Labeling<Int, Int>.new([]).regroup(old_groups, _ => 1, n => n).labeling
+    old_groups = from.groups(edit rng, old_size, ratings)
+    before = labeled(old_groups)
     for to in Grouping.all {
       name = "{old_size} {from} to {new_size} {to}"
-      groups = grouped(edit rng, to, new_size, ratings)
+      groups = to.groups(edit rng, new_size, ratings)
       _ = in_time("{name}, with equal weights", before, groups, List.filled(member_count, 1))
       _ = in_time("{name}, weighed by rating", before, groups, ratings)
     }

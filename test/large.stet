@@ -1,24 +1,20 @@
 // Regroups a million members in several shapes, checks the answers and prints the times.
 import random
 import regroup { Labeling, Regrouping }
+import ./helpers/shapes { labeled, million, million_in }
+import ./helpers/timing { timed }
 
-const member_count = 1_000_000
+const member_count = million
 
-fn grouped(group_count: Size, group_of: fn(Int) -> Int) -> List<List<Int>> {
-  var groups = List.filled(group_count, List<Int>())
-  for member in 0..member_count { groups[group_of(member)].push(member) }
-  groups
-}
-
-fn timed(
+// Prints the time, and checks that all the weight is accounted for.
+fn checked(
   name: Str,
   before: Labeling<Int, Int>,
   weights: [Int],
-  take groups: List<List<Int>>,
+  groups: List<List<Int>>,
 ) -> Regrouping<Int, Int> {
-  start = Clock.monotonic()
-  result = before.regroup(groups, member => weights[member], n => n)
-  Console.print("  {name}: {result.moves.size} moves in {(Clock.monotonic() - start).ms()} ms")
+  (result, time) = timed(() => before.regroup(groups, member => weights[member], n => n))
+  Console.print("  {name}: {result.moves.size} moves in {time.ms()} ms")
   if result.kept_weight + result.moves.sum(move => move.weight) != weights.sum() {
     panic("some weight neither stays nor moves")
   }
@@ -42,29 +38,29 @@ fn most_kept_by_halves(weights: [Int], size: Size) -> (Int, Int) {
 
 fn try_shapes(edit rng: random.Rng, group_count: Size, weights: [Int]) {
   size = member_count / group_count
-  groups = grouped(group_count, member => member / size)
-  before = Labeling<Int, Int>.new([]).regroup(groups, _ => 1, n => n).labeling
+  groups = million_in(group_count, member => member / size)
+  before = labeled(groups)
 
-  reversed = timed("reversed", before, weights, groups.reversed())
+  reversed = checked("reversed", before, weights, groups.reversed())
   if reversed.labeling.labels != before.labels.reversed() { panic("a label didn't stay") }
 
-  shifted = timed(
+  shifted = checked(
     "shifted by half",
     before,
     weights,
-    grouped(group_count + 1, member => (member + size / 2) / size),
+    million_in(group_count + 1, member => (member + size / 2) / size),
   )
   if (shifted.kept_weight, member_count - shifted.moves.size)
       != most_kept_by_halves(weights, size) {
     panic("the best halves should stay")
   }
 
-  drifted = timed("a tenth drifted", before, weights, grouped(group_count, member => {
+  drifted = checked("a tenth drifted", before, weights, million_in(group_count, member => {
     if member % 10 == 0 { rng.below(group_count) } else { member / size }
   }))
 
   if drifted.labeling.labels != before.labels { panic("a label followed a stray member") }
-  _ = timed("unrelated", before, weights, grouped(group_count, _ => rng.below(group_count)))
+  _ = checked("unrelated", before, weights, million_in(group_count, _ => rng.below(group_count)))
 }
 
 // In a ring, each old group sends one member on to the next place. The first keeps two where they
@@ -73,16 +69,16 @@ fn try_shapes(edit rng: random.Rng, group_count: Size, weights: [Int]) {
 fn try_tied_rings(length: Size, weight: Int) {
   group_count = member_count / 2
   next = List.filled_by(group_count, at => at - at % length + (at + 1) % length)
-  groups = grouped(group_count, member => {
+  groups = million_in(group_count, member => {
     if member % (2 * length) == 2 * length - 1 { next[member / 2] } else { member / 2 }
   })
 
-  before = Labeling<Int, Int>.new([]).regroup(groups, _ => 1, n => n).labeling
-  result = timed(
+  before = labeled(groups)
+  result = checked(
     "rings of {length}, with weights of {weight}",
     before,
     List.filled(member_count, weight),
-    grouped(group_count, member => {
+    million_in(group_count, member => {
       is_last = member / 2 % length == length - 1
       if is_last or member % 2 == 1 { next[member / 2] } else { member / 2 }
     }),

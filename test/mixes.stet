@@ -1,10 +1,11 @@
 // Checks that two shapes take about as long in one call as they do apart, in random orders, and
 // with a few members going from one to the other.
 import random
-import ./changes {
-  Change, all_left, in_groups_of, members_from, one_more_shard, ratings, teams_to_tiers, time_apart,
-  together, unchanged,
+import ./helpers/shapes {
+  Change, all_left, in_groups_of, members_from, one_more_shard, ratings, scattered, teams_to_tiers,
+  unchanged,
 }
+import ./helpers/timing { time_apart, together }
 
 type Shape = tiers | large_tiers | shards | shifted | drifted | unrelated | unchanged | all_left
 
@@ -20,17 +21,6 @@ fn Shape.change(self, edit rng: random.Rng, members: [Int], weights: [Int]) -> C
     :unchanged => unchanged(members)
     :all_left => all_left(members)
   }
-}
-
-fn scattered(edit rng: random.Rng, olds: [List<Int>], chance: F64) -> Change {
-  var news = List.filled(olds.size, List<Int>())
-  for from, group in olds {
-    for member in group {
-      news[if rng.chance(chance) { rng.below(news.size) } else { from }].push(member)
-    }
-  }
-
-  Change { olds, news }
 }
 
 // Lists the two parts in a random order, with this many members going from one to the other.

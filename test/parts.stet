@@ -1,8 +1,9 @@
 // Checks that large parts take about as long in one call as they do apart, and get the best answer.
 import regroup { Regrouping }
-import ./changes {
-  all_left, members_from, one_more_shard, ratings, teams_to_tiers, time_apart, together, unchanged,
+import ./helpers/shapes {
+  all_left, members_from, one_more_shard, ratings, teams_to_tiers, unchanged,
 }
+import ./helpers/timing { time_apart, together }
 
 fn try_a_million_unchanged_groups() {
   weights = ratings(2_000_000)

@@ -1,5 +1,6 @@
 // Renames 50,000 labels among a million members, and checks that regrouping them is no quicker.
 import regroup { Group, Labeling, Renaming }
+import ./helpers/timing { timed }
 
 const label_count = 50_000
 const group_size = 20
@@ -8,9 +9,9 @@ const group_size = 20
 fn best_time<Failure>(call: fn() -> Int fails Failure) -> Duration fails Failure {
   var best = 24h
   for _ in 0..3 {
-    start = Clock.monotonic()
-    if call() != label_count { panic("every label should be in use or resting") }
-    best = min(best, Clock.monotonic() - start)
+    (count, time) = timed(() => call())
+    if count != label_count { panic("every label should be in use or resting") }
+    best = min(best, time)
   }
 
   best

@@ -1,37 +1,34 @@
 // Brings 50,000 labels back among a million members, checks the answers and prints the times.
 import random
 import regroup { Group, Labeling, Regrouping }
-import tasks
+import ./helpers/shapes { labeled, members_from, million, million_in }
+import ./helpers/timing { timed, timed_within }
 
-const member_count = 1_000_000
+const member_count = million
 const label_count = 50_000
 const group_size = member_count / label_count
 
 // The slowest call takes about 2 s, or minutes if its time grows with the square.
 const time_limit = 20s
 
-fn grouped(group_of: fn(Int) -> Int) -> List<List<Int>> {
-  var groups = List.filled(label_count, List<Int>())
-  for member in 0..member_count { groups[group_of(member)].push(member) }
-  groups
-}
-
 // There are no fresh labels, so each group has to get one that's in use or resting.
-fn timed(name: Str, before: Labeling<Int, Int>, groups: List<List<Int>>) -> Regrouping<Int, Int> {
-  start = Clock.monotonic()
-  result = tasks.isolated(limits: tasks.Limits { cpu: :total(time_limit) }, () => {
-    before.regroup(groups, _ => 1, _ => none, leftovers: :rest)
-  }) catch tasks.StopReport(report) {
-    panic("{name}: {report}")
-  }
-
-  Console.print("{name}: {(Clock.monotonic() - start).ms()} ms")
+fn with_rest(
+  name: Str,
+  before: Labeling<Int, Int>,
+  groups: List<List<Int>>,
+) -> Regrouping<Int, Int> {
+  (result, time) = timed_within(
+    time_limit,
+    name,
+    () => before.regroup(groups, _ => 1, _ => none, leftovers: :rest),
+  )
+  Console.print("{name}: {time.ms()} ms")
   result
 }
 
 // Returns how many members are with a label that remembers them.
 fn brought_back(name: Str, resting: [Group<Int, Int>], groups: List<List<Int>>) -> Int {
-  after = timed("{name}, coming back", Labeling<Int, Int>.new([], [], resting), groups)
+  after = with_rest("{name}, coming back", Labeling<Int, Int>.new([], [], resting), groups)
   if after.history.came_back.size != label_count { panic("{name}: a label didn't come back") }
   resting.sum(
     group => group.members.count(member => after.labeling.label_of(member) == group.label)
@@ -41,7 +38,7 @@ fn brought_back(name: Str, resting: [Group<Int, Int>], groups: List<List<Int>>) 
 // Labels that rested get back as many members as they would have kept.
 fn try_against_regrouping(name: Str, before: Labeling<Int, Int>, groups: List<List<Int>>) {
   rested = before.regroup([], _ => 1, _ => none, leftovers: :rest).labeling
-  if brought_back(name, rested.resting, groups) != timed(name, before, groups).kept_weight {
+  if brought_back(name, rested.resting, groups) != with_rest(name, before, groups).kept_weight {
     panic("{name}: the most members should get their label back")
   }
 }
@@ -54,7 +51,7 @@ fn try_shared_memories(sharers: Size) {
   })
 
   name = "{sharers} labels remember each member"
-  if brought_back(name, resting, grouped(member => member % label_count))
+  if brought_back(name, resting, million_in(label_count, member => member % label_count))
       != label_count / sharers * min(sharers, group_size) {
     panic("{name}: the most members should get their label back")
   }
@@ -63,7 +60,7 @@ fn try_shared_memories(sharers: Size) {
 // These labels began resting on different days, and each day's groups had the same members.
 fn try_many_days(edit rng: random.Rng, day_count: Size) {
   var resting = List<Group<Int, Int>>()
-  var members = List.filled_by(member_count / day_count, member => member)
+  var members = members_from(0, member_count / day_count)
   for _ in 0..day_count {
     rng.shuffle(edit members)
     for group in members.chunks(group_size) {
@@ -71,15 +68,19 @@ fn try_many_days(edit rng: random.Rng, day_count: Size) {
     }
   }
 
-  _ = brought_back("{day_count} days", resting, grouped(_ => rng.below(label_count)))
+  _ = brought_back(
+    "{day_count} days",
+    resting,
+    million_in(label_count, _ => rng.below(label_count)),
+  )
 }
 
 fn try_absences(before: Labeling<Int, Int>, groups: List<List<Int>>) {
   away = before.labels[..label_count / 2]
   leaving = before.labels[label_count / 2..]
-  start = Clock.monotonic()
-  history = before.regroup(groups, _ => 1, n => n, [], :rest, away, leaving).history
-  Console.print("all away or leaving: {(Clock.monotonic() - start).ms()} ms")
+  (history, time) =
+    timed(() => before.regroup(groups, _ => 1, n => n, [], :rest, away, leaving).history)
+  Console.print("all away or leaving: {time.ms()} ms")
   if history.began_resting != away or history.retired != leaving {
     panic("those that are away should rest, and those that are leaving should retire")
   }
@@ -87,19 +88,19 @@ fn try_absences(before: Labeling<Int, Int>, groups: List<List<Int>>) {
 
 fn main() {
   var rng = random.new(1)
-  groups = grouped(member => member / group_size)
-  before = Labeling<Int, Int>.new([]).regroup(groups, _ => 1, n => n).labeling
+  groups = million_in(label_count, member => member / group_size)
+  before = labeled(groups)
   try_against_regrouping("reversed", before, groups.reversed())
   try_against_regrouping(
     "shifted by half",
     before,
-    grouped(member => (member + group_size / 2) % member_count / group_size),
+    million_in(label_count, member => (member + group_size / 2) % member_count / group_size),
   )
-  try_against_regrouping("a tenth drifted", before, grouped(member => {
+  try_against_regrouping("a tenth drifted", before, million_in(label_count, member => {
     if member % 10 == 0 { rng.below(label_count) } else { member / group_size }
   }))
 
-  try_against_regrouping("unrelated", before, grouped(_ => rng.below(label_count)))
+  try_against_regrouping("unrelated", before, million_in(label_count, _ => rng.below(label_count)))
   for sharers in [2, 20, 1_000, label_count] { try_shared_memories(sharers) }
   for day_count in [2, 10, 1_000] { try_many_days(edit rng, day_count) }
   try_absences(before, groups)

@@ -1,7 +1,8 @@
-// Shapes of regrouping, and ways to time them, for parts.stet and mixes.stet.
+// Groups and changes of groups, for the scripts in test/ to regroup.
 import random
-import regroup { Group, Labeling, Regrouping }
-import tasks
+import regroup { Labeling }
+
+pub const million = 1_000_000
 
 // Old groups, and the new ones that their members go to. Members are positions in a list of
 // weights.
@@ -18,48 +19,20 @@ pub fn Change.send(edit self, from: Size, to: Size) {
   if @news[from].pop() is some(member) { @news[to].push(member) }
 }
 
-// Panics if the call takes more processor time than the limit.
-fn timed(
-  name: Str,
-  change: Change,
-  weights: [Int],
-  limit: Duration,
-) -> (Regrouping<Int, Int>, Duration) {
-  before = Labeling<Int, Int>.new(List.filled_by(change.olds.size, label => Group {
-    label,
-    members: change.olds[label],
-  }))
-
-  start = Clock.monotonic()
-  result = tasks.isolated(limits: tasks.Limits { cpu: :total(limit) }, () => {
-    before.regroup(change.news, member => weights[member], n => n)
-  }) catch tasks.StopReport(report) {
-    panic("{name}: {report}")
-  }
-
-  (result, Clock.monotonic() - start)
-}
-
-// This is time on the clock, so other work on the machine can't make a limit tighter.
-pub fn time_apart(parts: [Change], weights: [Int]) -> Duration {
-  var total = 0s
-  for change in parts { total += timed("a part by itself", change, weights, 60s).1 }
-  total
-}
-
-pub fn together(
-  name: Str,
-  change: Change,
-  weights: [Int],
-  apart: Duration,
-) -> Regrouping<Int, Int> {
-  (result, time) = timed(name, change, weights, apart * 3)
-  Console.print("{name}: {time.ms()} ms together, {apart.ms()} ms apart")
-  result
-}
-
 pub fn in_groups_of(size: Size, members: [Int]) -> List<List<Int>> {
   members.chunks(size).map(group => copy group)
+}
+
+// Groups the members from 0 up to a million, as `group_of` says.
+pub fn million_in(group_count: Size, group_of: fn(Int) -> Int) -> List<List<Int>> {
+  var groups = List.filled(group_count, List<Int>())
+  for member in 0..million { groups[group_of(member)].push(member) }
+  groups
+}
+
+// Each group's label is its position.
+pub fn labeled(take groups: List<List<Int>>) -> Labeling<Int, Int> {
+  Labeling<Int, Int>.new([]).regroup(groups, _ => 1, n => n).labeling
 }
 
 pub fn members_from(first: Int, count: Size) -> List<Int> {
@@ -84,6 +57,18 @@ pub fn one_more_shard(members: [Int]) -> Change {
     olds: in_shards(members.size / 10, members),
     news: in_shards(members.size / 10 + 1, members),
   }
+}
+
+// With this chance, each member goes to a group at random.
+pub fn scattered(edit rng: random.Rng, olds: [List<Int>], chance: F64) -> Change {
+  var news = List.filled(olds.size, List<Int>())
+  for from, group in olds {
+    for member in group {
+      news[if rng.chance(chance) { rng.below(news.size) } else { from }].push(member)
+    }
+  }
+
+  Change { olds, news }
 }
 
 pub fn unchanged(members: [Int]) -> Change {
