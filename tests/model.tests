@@ -1,8 +1,7 @@
 // Compares runs of random regroupings with slow answers that follow the words of the spec.
-import json
 import random { Rng }
-import regroup { Group, Labeling, Leftovers, Move, Pin, Regrouping, Renaming, Share, Snapshot }
-import ./helpers { numbered, teams }
+import regroup { Group, Labeling, Leftovers, Move, Pin, Regrouping, Renaming, Share }
+import ./helpers { in_use_or_resting, numbered, resting_labels, saved_and_restored, teams }
 
 const member_count = 9
 
@@ -32,10 +31,6 @@ fn random_pins(edit rng: Rng, take labels: List<Text>, group_count: Int) -> List
   }
 
   pins
-}
-
-fn resting_labels(labeling: Labeling<Text, Int>) -> List<Text> {
-  labeling.resting.map(group => group.label)
 }
 
 // Returns the labels that are away, and those that are leaving.
@@ -181,7 +176,7 @@ fn expect_right_spare_labels(
     settled += expect_handed_on(unsettled(before.resting, settled), unsettled(new_groups, settled))
   }
 
-  used = before.labels + resting_labels(before) + before.retired.keys() + settled
+  used = in_use_or_resting(before) + before.retired.keys() + settled
   rest = unsettled(new_groups, settled).map(group => group.label)
   fresh = List.filled_by(used.size + rest.size, n => "new{n}").filter(label => not used.has(label))
   expect rest == fresh[..rest.size]
@@ -268,22 +263,17 @@ fn expect_right_fates(
     == labels.filter(label => not before.labels.has(label) and not history.came_back.has(label))
 }
 
-fn saved_and_restored(labeling: Labeling<Text, Int>) -> Labeling<Text, Int> {
-  Labeling<Text, Int>.restore(
-    regroup.read_json<Snapshot<Text, Int>>(json.encode(labeling.snapshot()))
-  )
-}
-
 // The names are mostly ones that labels have, so that swaps, repeats and clashes are all common.
 fn random_renamings(edit rng: Rng, labeling: Labeling<Text, Int>) -> List<Renaming<Text>> {
-  var known = labeling.labels + resting_labels(labeling)
-  rng.shuffle(edit known)
-  known.truncate(rng.below(5))
-  var names = known + List.filled_by(2, _ => "new{rng.below(30)}")
+  var old_names = in_use_or_resting(labeling)
+  rng.shuffle(edit old_names)
+  old_names.truncate(rng.below(5))
+  var names = old_names + List.filled_by(2, _ => "new{rng.below(30)}")
   rng.shuffle(edit names)
-  var renamings = List.filled_by(known.size, at => Renaming { from: known[at], to: names[at] })
+  var renamings =
+    List.filled_by(old_names.size, at => Renaming { from: old_names[at], to: names[at] })
 
-  names += labeling.labels + resting_labels(labeling) + labeling.retired.keys()
+  names += in_use_or_resting(labeling) + labeling.retired.keys()
   while rng.chance(0.3) {
     renamings.push(Renaming {
       from: names[rng.below(names.size)],
@@ -301,17 +291,17 @@ fn renamed_by_hand(
   before: Labeling<Text, Int>,
   renamings: [Renaming<Text>],
 ) -> Labeling<Text, Int>? {
-  known = before.labels + resting_labels(before)
+  old_names = in_use_or_resting(before)
   var saved = before.snapshot()
   for Renaming { from, to } in renamings {
     if renamings.any(other => other.from == from and other.to != to) { return none }
-    at = try known.find(from)
+    at = try old_names.find(from)
     count = saved.groups.size
     if at < count { saved.groups[at].label = to } else { saved.resting[at - count].label = to }
   }
 
   names = (saved.groups + saved.resting).map(group => group.label)
-  saved.retired.extend(known.filter(label => not names.has(label)))
+  saved.retired.extend(old_names.filter(label => not names.has(label)))
   Labeling<Text, Int>.restore(saved) catch _ { return none }
 }
 
@@ -344,9 +334,9 @@ test "a run of regroupings agrees with the model" (seed: u64, leftovers: Leftove
     before = current.groups()
     groups = random_groups(edit rng)
     weights = random_weights(edit rng)
-    known = current.labels + resting_labels(current)
-    pins = random_pins(edit rng, known + ["pinned{round}"], groups.size)
-    (away, leaving) = random_absences(edit rng, known, pins, absence_chance)
+    old_names = in_use_or_resting(current)
+    pins = random_pins(edit rng, old_names + ["pinned{round}"], groups.size)
+    (away, leaving) = random_absences(edit rng, old_names, pins, absence_chance)
     absent = away + leaving
     result = current.regroup(groups, id => weights[id], numbered, pins, leftovers, away, leaving)
     labels = result.labeling.labels
@@ -361,8 +351,7 @@ test "a run of regroupings agrees with the model" (seed: u64, leftovers: Leftove
     expect result.labeling.retired.keys() == ever_retired
     expect not labels.any(label => ever_retired.has(label) or absent.has(label))
     ever_had.extend(labels)
-    expect (labels + resting_labels(result.labeling) + ever_retired).sorted()
-      == ever_had.keys().sorted()
+    expect (in_use_or_resting(result.labeling) + ever_retired).sorted() == ever_had.keys().sorted()
 
     kept =
       result.labeling.groups().map(group => kept_by(group.label, group.members, before, weights))
@@ -382,9 +371,9 @@ test "a run of regroupings agrees with the model" (seed: u64, leftovers: Leftove
     current = result.labeling
 
     if does_rename {
-      had = current.labels + resting_labels(current)
+      had = in_use_or_resting(current)
       current = expect_right_renaming(edit rng, current)
-      names = current.labels + resting_labels(current)
+      names = in_use_or_resting(current)
       ever_had.extend(names)
       ever_retired.extend(had.filter(label => not names.has(label)))
     }

@@ -1,6 +1,7 @@
-import json
-import regroup { Labeling, Leftovers, Pin, Problem, Regrouping, Renaming, Snapshot }
-import ./helpers { numbered, one_each, team }
+import regroup { Labeling, Leftovers, Pin, Problem, Renaming }
+import ./helpers {
+  no_fresh, numbered, one_each, resting_labels, saved_and_restored, team, with_rest,
+}
 
 fn start() -> Labeling<Text, Int> {
   Labeling<Text, Int>.new([team("Ann", [1, 2]), team("new0", [3, 4])], resting: [
@@ -13,14 +14,6 @@ fn renamed(pairs: [(Text, Text)], before: Labeling<Text, Int> = start()) -> Labe
   before.rename(pairs.map(((from, to)) => Renaming { from, to }))
 }
 
-fn regrouped(
-  before: Labeling<Text, Int>,
-  groups: List<List<Int>>,
-  away: [Text] = [],
-) -> Regrouping<Text, Int> {
-  before.regroup(groups, one_each, _ => none, [], :rest, away)
-}
-
 test "a renamed label keeps its group, and the first labeling is unchanged" {
   before = start()
   after = before.rename([Renaming { from: "new0", to: "Bo" }])
@@ -30,11 +23,11 @@ test "a renamed label keeps its group, and the first labeling is unchanged" {
 
 test "later regroupings report the new name" {
   before = renamed([("new0", "Bo")])
-  same = regrouped(before, [[3, 4], [1, 2]])
+  same = with_rest(before, [[3, 4], [1, 2]], fresh_label: no_fresh)
   expect same.labeling.labels == ["Bo", "Ann"]
   expect same.moves.is_empty() and same.history.created.is_empty()
 
-  changed = regrouped(before, [[1, 2, 3], [4]])
+  changed = with_rest(before, [[1, 2, 3], [4]], fresh_label: no_fresh)
   expect changed.labeling.labels == ["Ann", "Bo"] and changed.kept_weight == 3
   expect changed.moves.map(move => (move.member, move.from, move.to)) == [(3, "Bo", "Ann")]
 }
@@ -43,19 +36,18 @@ test "a resting label that's renamed keeps its members and its place" {
   before = renamed([("Cy", "Cyrus")])
   expect before.resting == [team("Cyrus", [5, 6]), team("Di", [7])]
 
-  after = regrouped(before, [[1, 2], [3, 4], [9]])
+  after = with_rest(before, [[1, 2], [3, 4], [9]], fresh_label: no_fresh)
   expect after.labeling.labels == ["Ann", "new0", "Cyrus"]
   expect after.history.came_back == ["Cyrus"] and after.history.created.is_empty()
 }
 
 test "the new name is saved, and can be away" {
-  text = json.encode(renamed([("Ann", "Anna")]).snapshot())
-  restored = Labeling<Text, Int>.restore(regroup.read_json<Snapshot<Text, Int>>(text))
-  after = regrouped(restored, [[1, 2], [3, 4]], away: ["Anna"])
+  restored = saved_and_restored(renamed([("Ann", "Anna")]))
+  after = with_rest(restored, [[1, 2], [3, 4]], away: ["Anna"], fresh_label: no_fresh)
   expect after.labeling.labels == ["Cy", "new0"]
   expect after.moves.map(move => (move.member, move.from, move.to))
     == [(1, "Anna", "Cy"), (2, "Anna", "Cy")]
-  expect after.labeling.resting.map(group => group.label) == ["Di", "Anna"]
+  expect resting_labels(after.labeling) == ["Di", "Anna"]
 }
 
 test "the new name can be pinned or leaving, and the old one can't" {
@@ -66,7 +58,7 @@ test "the new name can be pinned or leaving, and the old one can't" {
   expect before.regroup([[1]], one_each, numbered, [
     Pin { label: "Cy", group: 0 },
   ]) fails :retired_label("Cy")
-  expect regrouped(before, [[1]], away: ["Ann"]) fails :retired_label("Ann")
+  expect with_rest(before, [[1]], away: ["Ann"], fresh_label: no_fresh) fails :retired_label("Ann")
 }
 
 test "two labels can swap names, in either order" {
@@ -115,8 +107,7 @@ test "an old name is never taken as a fresh one" {
 
 test "an old name stays retired after a save, and isn't in a later history" {
   before = Labeling<Text, Int>.new([team("new0", [1])])
-  text = json.encode(renamed([("new0", "new1")], before).snapshot())
-  restored = Labeling<Text, Int>.restore(regroup.read_json<Snapshot<Text, Int>>(text))
+  restored = saved_and_restored(renamed([("new0", "new1")], before))
   after = restored.regroup([[1]], one_each, numbered, leaving: ["new1"])
   expect after.labeling.labels == ["new2"]
   expect after.moves.map(move => (move.member, move.from, move.to)) == [(1, "new1", "new2")]

@@ -1,7 +1,6 @@
-import json
 import random
-import regroup { Labeling, Leftovers, Move, Pin, Regrouping, Snapshot }
-import ./helpers { drivers, numbered, one_each, team, teams }
+import regroup { Labeling, Leftovers, Move, Pin }
+import ./helpers { drivers, numbered, one_each, saved_and_restored, team, teams, with_rest }
 
 test "a resting label goes on resting, and is never taken as a fresh one" {
   leftovers = each(Leftovers.retire, Leftovers.reassign)
@@ -19,23 +18,13 @@ test "a pin brings a resting label back" {
   expect after.history.retired == ["Bo"] and after.labeling.resting == [team("Cy", [5, 6, 7, 8, 9])]
 }
 
-fn with_rest(
-  before: Labeling<Text, Int>,
-  take groups: List<List<Int>>,
-  away: [Text] = [],
-  leaving: [Text] = [],
-) -> Regrouping<Text, Int> {
-  before.regroup(groups, one_each, numbered, [], :rest, away, leaving)
-}
-
 test "leftover labels rest, and come back to their members after a save" {
   quiet = with_rest(teams([team("Ann", [1, 2]), team("Bo", [3]), team("Cy", [4, 5])]), [[1, 2, 3]])
   expect quiet.labeling.labels == ["Ann"] and quiet.history.retired.is_empty()
   expect quiet.labeling.resting == [team("Bo", [3]), team("Cy", [4, 5])]
   expect quiet.history.began_resting == ["Bo", "Cy"]
 
-  saved = regroup.read_json<Snapshot<Text, Int>>(json.encode(quiet.labeling.snapshot()))
-  busy = with_rest(Labeling<Text, Int>.restore(saved), [[4, 5], [1, 2], [3]])
+  busy = with_rest(saved_and_restored(quiet.labeling), [[4, 5], [1, 2], [3]])
   expect busy.labeling.labels == ["Cy", "Ann", "Bo"] and busy.kept_weight == 2
   expect busy.moves == [Move { member: 3, from: "Ann", to: "Bo", weight: 1 }]
     and busy.joined == [4, 5]

@@ -1,15 +1,10 @@
 import json { Json }
 import regroup { Group, Labeling, Snapshot }
-import ./helpers { drivers, numbered, one_each, team }
+import ./helpers { drivers, numbered, one_each, restored, team }
 
 const readme: Str = embed "../README.md"
 
-// This is the way that README.md shows.
-fn restored(text: Str) -> Labeling<Text, Int> {
-  Labeling<Text, Int>.restore(regroup.read_json<Snapshot<Text, Int>>(text))
-}
-
-test "README.md shows the way to restore that's tested here" {
+test "README.md shows the way that the tests restore" {
   expect readme.contains(
     "Labeling<Text, Int>.restore(regroup.read_json<Snapshot<Text, Int>>(text))"
   )

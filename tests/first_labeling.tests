@@ -1,3 +1,4 @@
+// What `Labeling.new` makes, and what it refuses.
 import json { Json }
 import regroup { Group, Labeling, Problem }
 import ./helpers { team }
@@ -29,7 +30,9 @@ test "a label can't be shared or retired" {
 data Saved { groups: List<Group<Text, Int>>, retired: List<Text> }
 Saved is Json
 
-test "a labeling that's saved and restored is the same one" {
+// Before there were snapshots, programs saved a record of their own and read it with `json.decode`.
+// That still has to work, so this doesn't follow README.md. snapshot.tests does.
+test "a labeling that's saved in a program's own record is restored as the same one" {
   teams = Labeling<Text, Int>.new([team("red", [2, 1]), team("blue", [])], ["gray"])
   text = json.encode(Saved { groups: teams.groups(), retired: teams.retired.keys() })
   saved = json.decode<Saved>(text)

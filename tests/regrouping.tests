@@ -1,3 +1,4 @@
+// Which label each new group gets from `regroup`, with no pins and nobody absent or resting.
 import ./helpers { numbered, one_each, team, teams }
 
 test "labels follow their members" {
