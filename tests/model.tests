@@ -50,6 +50,37 @@ fn random_absences(
   (away, leaving)
 }
 
+// The arguments of one regrouping.
+data Call {
+  groups: Groups,
+  weights: List<Int>,
+  pins: List<Pin<Text>>,
+  leftovers: Leftovers,
+  away: List<Text>,
+  leaving: List<Text>,
+}
+
+fn Call.absent(self) -> List<Text> { @away + @leaving }
+
+fn Call.made_on(self, before: Labeling<Text, Int>) -> Regrouping<Text, Int> {
+  before.regroup(@groups, member => @weights[member], numbered, @pins, @leftovers, @away, @leaving)
+}
+
+// A pin may name `new_label`, as well as those that are in use or resting.
+fn random_call(
+  edit rng: Rng,
+  before: Labeling<Text, Int>,
+  new_label: Text,
+  leftovers: Leftovers,
+  absence_chance: F64,
+) -> Call {
+  groups = random_groups(edit rng)
+  weights = random_weights(edit rng)
+  pins = random_pins(edit rng, in_use_or_resting(before) + [new_label], groups.size)
+  (away, leaving) = random_absences(edit rng, in_use_or_resting(before), pins, absence_chance)
+  Call { groups, weights, pins, leftovers, away, leaving }
+}
+
 fn label_in(groups: [Group<Text, Int>], member: Int) -> Text? {
   groups.first_where(group => group.members.has(member))?.label
 }
@@ -85,6 +116,15 @@ fn most_kept(
   }
 
   most
+}
+
+fn expect_most_kept(before: [Group<Text, Int>], call: Call, result: Regrouping<Text, Int>) {
+  kept =
+    result.labeling.groups().map(group => kept_by(group.label, group.members, before, call.weights))
+  present = before.filter(group => not call.absent().has(group.label))
+  expect result.kept_weight == kept.sum(each => each.0)
+  expect (result.kept_weight, kept.sum(each => each.1), kept.count(each => each.1 > 0))
+    == most_kept(present, call.groups, call.weights, call.pins, [])
 }
 
 // Unless it's pinned, an old label keeps one of its members, or was and still is on an empty group.
@@ -263,6 +303,33 @@ fn expect_right_fates(
     == labels.filter(label => not before.labels.has(label) and not history.came_back.has(label))
 }
 
+// Each group comes back with a label of its own, which the pins and the absences allow.
+fn expect_valid_labeling(call: Call, after: Labeling<Text, Int>) {
+  expect after.groups().map(group => group.members) == call.groups
+  expect Set.of(after.labels).size == call.groups.size
+  expect call.pins.all(pin => after.labels[pin.group] == pin.label)
+  expect not after.labels.any(label => call.absent().has(label))
+}
+
+fn expect_right_regrouping(before: Labeling<Text, Int>, call: Call, result: Regrouping<Text, Int>) {
+  old_groups = before.groups()
+  expect_valid_labeling(call, result.labeling)
+  expect_most_kept(old_groups, call, result)
+  if call.leftovers is :reassign and call.pins.is_empty() {
+    expect result.history.retired.all(label => call.leaving.has(label))
+      or result.history.created.is_empty()
+  }
+
+  if call.leftovers is :retire {
+    expect_no_label_on_strangers(old_groups, result.labeling, call.pins)
+  }
+
+  expect_right_spare_labels(before, result.labeling, call.pins, call.leftovers, call.absent())
+  expect_right_fates(before, result, call.leftovers, call.away, call.leaving)
+  expect_right_moves(old_groups, result, call.weights)
+  expect_right_history(old_groups, result, call.weights)
+}
+
 // The names are mostly ones that labels have, so that swaps, repeats and clashes are all common.
 fn random_renamings(edit rng: Rng, labeling: Labeling<Text, Int>) -> List<Renaming<Text>> {
   var old_names = in_use_or_resting(labeling)
@@ -325,57 +392,43 @@ fn expect_right_renaming(edit rng: Rng, before: Labeling<Text, Int>) -> Labeling
   after
 }
 
+// Every label that a run has had, and those that have retired, in order.
+type Ledger { had: Set<Text> = Set(), retired: List<Text> = [] }
+
+fn Ledger.add_regrouping(edit self, result: Regrouping<Text, Int>) {
+  @had.extend(result.labeling.labels)
+  @retired.extend(result.history.retired)
+}
+
+fn Ledger.add_renaming(edit self, before: Labeling<Text, Int>, after: Labeling<Text, Int>) {
+  names = in_use_or_resting(after)
+  @had.extend(names)
+  @retired.extend(in_use_or_resting(before).filter(label => not names.has(label)))
+}
+
+// Each label is exactly one of in use, resting and retired.
+fn expect_no_label_lost_or_back(ledger: Ledger, labeling: Labeling<Text, Int>) {
+  expect labeling.retired.keys() == ledger.retired
+  expect not labeling.labels.any(label => ledger.retired.has(label))
+  expect (in_use_or_resting(labeling) + ledger.retired).sorted() == ledger.had.keys().sorted()
+}
+
 test "a run of regroupings agrees with the model" (seed: u64, leftovers: Leftovers) {
   absence_chance = each(0.0, 0.25)
   does_rename = each(false, true)
-  var rng = random.new(seed), current = teams([])
-  var ever_had = Set<Text>(), ever_retired = List<Text>()
+  var rng = random.new(seed), current = teams([]), ledger = Ledger {}
   for round in 0..6 {
-    before = current.groups()
-    groups = random_groups(edit rng)
-    weights = random_weights(edit rng)
-    old_names = in_use_or_resting(current)
-    pins = random_pins(edit rng, old_names + ["pinned{round}"], groups.size)
-    (away, leaving) = random_absences(edit rng, old_names, pins, absence_chance)
-    absent = away + leaving
-    result = current.regroup(groups, id => weights[id], numbered, pins, leftovers, away, leaving)
-    labels = result.labeling.labels
+    call = random_call(edit rng, current, "pinned{round}", leftovers, absence_chance)
+    result = call.made_on(current)
+    expect call.made_on(saved_and_restored(current)) == result
+    expect_right_regrouping(current, call, result)
+    ledger.add_regrouping(result)
+    expect_no_label_lost_or_back(ledger, result.labeling)
 
-    restored = saved_and_restored(current)
-    expect restored.regroup(groups, id => weights[id], numbered, pins, leftovers, away, leaving)
-      == result
-
-    expect result.labeling.groups().map(group => group.members) == groups
-    expect Set.of(labels).size == groups.size and pins.all(pin => labels[pin.group] == pin.label)
-    ever_retired.extend(result.history.retired)
-    expect result.labeling.retired.keys() == ever_retired
-    expect not labels.any(label => ever_retired.has(label) or absent.has(label))
-    ever_had.extend(labels)
-    expect (in_use_or_resting(result.labeling) + ever_retired).sorted() == ever_had.keys().sorted()
-
-    kept =
-      result.labeling.groups().map(group => kept_by(group.label, group.members, before, weights))
-    expect result.kept_weight == kept.sum(each => each.0)
-    expect (result.kept_weight, kept.sum(each => each.1), kept.count(each => each.1 > 0))
-      == most_kept(before.filter(group => not absent.has(group.label)), groups, weights, pins, [])
-    if leftovers is :reassign and pins.is_empty() {
-      expect result.history.retired.all(label => leaving.has(label))
-        or result.history.created.is_empty()
-    }
-
-    if leftovers is :retire { expect_no_label_on_strangers(before, result.labeling, pins) }
-    expect_right_spare_labels(current, result.labeling, pins, leftovers, absent)
-    expect_right_fates(current, result, leftovers, away, leaving)
-    expect_right_moves(before, result, weights)
-    expect_right_history(before, result, weights)
     current = result.labeling
-
     if does_rename {
-      had = in_use_or_resting(current)
       current = expect_right_renaming(edit rng, current)
-      names = in_use_or_resting(current)
-      ever_had.extend(names)
-      ever_retired.extend(had.filter(label => not names.has(label)))
+      ledger.add_renaming(result.labeling, current)
     }
   }
 }
