@@ -22,6 +22,7 @@ pub fn Draft.new(group_count: Size, take absent: Set<Label>) -> Draft<Label> {
 
 pub fn Draft.is_open(self, group: Size) -> Bool { @labels[group] is none }
 
+// Whether a label has no group yet, and isn't absent.
 pub fn Draft.is_free(self, label: Label) -> Bool {
   claim result == not @has_used(label)
 
@@ -134,4 +135,5 @@ pub spec fn Draft.is_full(self) -> Bool {
   every found in @labels { found is not none }
 }
 
+// The opposite of `is_free`, for claims.
 pub spec fn Draft.has_used(self, label: Label) -> Bool { @labels.has(label) or @absent.has(label) }

@@ -7,7 +7,7 @@ type Fates<Label: Key + Copy + Owned, Member: Key + Copy + Owned> {
   resting: List<Group<Label, Member>>,
 }
 
-// The draft has given all the old and resting labels that it's going to.
+// This comes after the last round that can give an old or a resting label.
 fn fates_of<Label: Key + Copy + Owned, Member: Key + Copy + Owned>(
   draft: Draft<Label>,
   before: Labeling<Label, Member>,

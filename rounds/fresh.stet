@@ -1,7 +1,7 @@
 // Gives fresh labels to the groups that no earlier round labeled.
 part of regroup
 
-// Skips those that are in use, resting or retired, including any that only just began to be.
+// Skips any label on offer that's in use, or that the fates have as resting or retired.
 fn give_fresh_labels<Label: Key + Copy + Owned, Member: Key + Copy + Owned>(
   edit draft: Draft<Label>,
   before: Labeling<Label, Member>,
