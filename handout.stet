@@ -84,7 +84,6 @@ fn hand_out<Label: Key + Copy + Owned, Member: Key + Copy + Owned>(
   labels = draft.finish()
   proof fresh_labels_change_no_fate(fates, before_fresh, labels, before)
   labeling = Labeling { labels, resting: fates.resting, retired: fates.retired, partition }
-  prove settled.leads_to(labeling.labels)
   proof restoring_reorders(settled, before, labeling)
   labeling
 }
@@ -162,7 +161,6 @@ fn settled_draft<Label: Key + Copy + Owned, Member: Key + Copy + Owned>(
     }
   } by {
     reordering_keeps_overlaps(before, same, after, overlaps)
-    prove every label in before.labels { not draft.absent.has(label) }
     draft_restores(draft, before, after, overlaps)
   }
 

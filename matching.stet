@@ -223,7 +223,6 @@ fn Solver.join_within(edit self, waiting: [Size], allowance: Allowance) -> (List
   @forget_searches()
   var stuck = List<Size>(), visits: i128 = 0
   for at, row in waiting {
-    invariant @is_sound() and @is_settled_but_for(none) and @has_the_edges_of(old self)
     invariant every other in 0..@rows.size {
       @covers(other) or stuck.has(other) or waiting[at..].has(other)
     }

@@ -58,8 +58,6 @@ fn Solver.join_in_tries(edit self, edges: [Edge], thresholds: Thresholds) -> Lis
 
   var progress = @fresh_start(List.filled(@rows.size, false), thresholds)
   for tries in 0..max_tries {
-    invariant @rows.size == old @rows.size and @columns.size == old @columns.size
-    invariant are_rows_of(@rows, edges) and @has_made(progress)
     invariant progress.allowance.per_column <= 255 << tries
 
     if not @try_once(edit progress, edges, thresholds) { break }

@@ -180,6 +180,7 @@ proof fn restoring_reorders<Label: Key + Copy + Owned, Member: Key + Copy + Owne
   require draft.leads_to(after.labels)
   claim if restores(draft.labels, before, after.partition) { after.reorders(before) }
 
+  // This isn't needed for the types in proved.stet, but keeps the search short for a caller's.
   prove if draft.is_full() {
     every label: Label { after.labels.has(label) == draft.labels.has(label) }
   }
